@@ -1,0 +1,98 @@
+// Places and steps on the stage. Lengths are whole thousandths of the choreographer's unit, so the
+// two safety tests are exact, and a sheet can print the very numbers that were tested.
+
+// This is 100,000 units, which keeps the square of any distance well inside an Int.
+pub const max_length = 100_000_000
+
+pub type Coordinate = Int where -max_length <= it <= max_length
+pub type Length = Int where 1 <= it <= max_length
+
+pub data Point { x: Coordinate, y: Coordinate }
+
+// A move in a straight line at an even pace.
+pub data Step { from: Point, to: Point }
+
+pub fn squared_distance(a: Point, b: Point) -> Int {
+  (a.x - b.x) * (a.x - b.x) + (a.y - b.y) * (a.y - b.y)
+}
+
+pub fn Step.is_within(self, limit: Length) -> Bool {
+  claim result == is_no_longer_than(self, limit)
+
+  squared_distance(@from, @to) <= limit * limit
+}
+
+// Returns whether two dancers who take these steps together stay at least `least` apart all the
+// way.
+pub fn keep_apart(a: Step, b: Step, least: Length) -> Bool {
+  claim result == are_always_apart(a, b, least)
+
+  // As b sees it, a moves in a straight line from p to q. When a fraction t of the time has gone,
+  // the square of their distance exceeds the square of `least` by
+  //     start (1 - t)² + 2 middle t (1 - t) + end t².
+  (px, py) = (a.from.x - b.from.x, a.from.y - b.from.y)
+  (qx, qy) = (a.to.x - b.to.x, a.to.y - b.to.y)
+  start = px * px + py * py - least * least
+  middle = px * qx + py * qy - least * least
+  end = qx * qx + qy * qy - least * least
+  prove every instant: Instant {
+    are_apart_at(a, b, least, instant) == (curve(start, middle, end, instant) >= 0)
+  }
+
+  proof lowest_point(start, middle, end)
+  start >= 0 and end >= 0 and (middle >= 0 or i128(middle) * middle <= i128(start) * end)
+}
+
+// What the two tests mean
+
+pub spec fn square(n: Int) -> Int { n * n }
+
+pub spec fn is_no_longer_than(step: Step, limit: Int) -> Bool {
+  square(step.to.x - step.from.x) + square(step.to.y - step.from.y) <= square(limit)
+}
+
+// The instant that divides a step's time in the ratio `gone` to `left`. These numbers have no
+// limit, so there's one for every fraction of a count.
+pub spec data Instant { gone: Int, left: Int }
+
+// A coordinate at that instant, multiplied by `gone + left` to keep it whole.
+pub spec fn scaled_position(from: Int, to: Int, instant: Instant) -> Int {
+  from * instant.left + to * instant.gone
+}
+
+pub spec fn are_apart_at(a: Step, b: Step, least: Int, instant: Instant) -> Bool {
+  dx = scaled_position(a.from.x, a.to.x, instant) - scaled_position(b.from.x, b.to.x, instant)
+  dy = scaled_position(a.from.y, a.to.y, instant) - scaled_position(b.from.y, b.to.y, instant)
+  square(dx) + square(dy) >= square(least * (instant.gone + instant.left))
+}
+
+pub spec fn are_always_apart(a: Step, b: Step, least: Int) -> Bool {
+  every instant: Instant {
+    if instant.gone >= 0 and instant.left >= 0 { are_apart_at(a, b, least, instant) }
+  }
+}
+
+// Why `keep_apart` is right
+
+spec fn curve(start: Int, middle: Int, end: Int, instant: Instant) -> Int {
+  start * square(instant.left)
+    + 2 * middle * instant.left * instant.gone
+    + end * square(instant.gone)
+}
+
+proof fn lowest_point(start: Int, middle: Int, end: Int) {
+  claim (start >= 0 and end >= 0 and (middle >= 0 or middle * middle <= start * end))
+    == every instant: Instant {
+      if instant.gone >= 0 and instant.left >= 0 { curve(start, middle, end, instant) >= 0 }
+    }
+
+  prove curve(start, middle, end, Instant { gone: 0, left: 1 }) == start
+  prove curve(start, middle, end, Instant { gone: 1, left: 0 }) == end
+  prove curve(start, middle, end, Instant { gone: start - middle, left: end - middle })
+    == (start + end - 2 * middle) * (start * end - middle * middle)
+  prove every instant: Instant {
+    start * curve(start, middle, end, instant)
+      == square(start * instant.left + middle * instant.gone)
+        + (start * end - middle * middle) * square(instant.gone)
+  }
+}
