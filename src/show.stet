@@ -1,0 +1,50 @@
+// What the choreographer asks for.
+import ./geometry { Coordinate, Length, Point }
+
+pub const max_counts = 10_000
+
+pub type Counts = Int where 1 <= it <= max_counts
+
+pub data Dancer { name: Text, start: Point }
+
+// `counts` is the time for getting here from the formation before.
+pub data Formation { name: Text, counts: Counts, spots: List<Point> }
+
+// A rectangle, which includes its edges.
+pub data Stage { low: Point, high: Point } where low.x <= high.x and low.y <= high.y
+
+// `speed` is the longest step that anyone may take in one count.
+pub data Limits { speed: Length, distance: Length, stage: Stage }
+
+pub data Show { limits: Limits, dancers: List<Dancer>, formations: List<Formation> }
+  where every formation in formations { formation.spots.size == dancers.size }
+
+pub fn Stage.has(self, point: Point) -> Bool {
+  @low.x <= point.x <= @high.x and @low.y <= point.y <= @high.y
+}
+
+// Returns the smallest stage that has all the points.
+pub fn Stage.around(points: [Point]) -> Stage {
+  require points.size > 0
+
+  var low = points[0], high = points[0]
+  for point in points {
+    low = Point { x: min(low.x, point.x), y: min(low.y, point.y) }
+    high = Point { x: max(high.x, point.x), y: max(high.y, point.y) }
+  }
+
+  Stage { low, high }
+}
+
+// Lengths as people write them
+
+type Units = Decimal(3)
+
+pub fn read_coordinate(text: Str) -> Coordinate? { Coordinate.of((try Units.read(text)).units) }
+
+// Writes all three decimal places, so that a column lines up.
+pub fn column_text(thousandths: Int) -> Text { Units.units(thousandths).text() }
+
+pub fn length_text(thousandths: Int) -> Text { column_text(thousandths).without_trailing_zeros() }
+
+pub fn point_text(point: Point) -> Text { "({length_text(point.x)}, {length_text(point.y)})" }

@@ -1,0 +1,154 @@
+// Reads a show from the text format that README.md describes.
+import unicode
+import ./geometry { Coordinate, Length, Point, max_length }
+import ./show { Counts, Dancer, Formation, Limits, Show, Stage, length_text, point_text }
+
+// `line` is none if the mistake is something that the file lacks.
+pub data Mistake { line: Int?, message: Text }
+
+// A mistake in the line that's being read.
+type BadLine { message: Text }
+
+// What has been read so far. Line numbers are kept for the mistakes that only show at the end.
+type Draft {
+  speed: Length? = none,
+  distance: Length? = none,
+  stage: Stage? = none,
+  dancers: List<Dancer> = [],
+  name_keys: Set<Text> = Set(),
+  formations: List<Formation> = [],
+  formation_lines: List<Int> = [],
+  places: List<(Point, Int)> = [],
+}
+
+pub fn parse(text: Str) -> Show {
+  var draft = Draft {}
+  for index, line in text.trim_prefix("\u{feff}").lines() {
+    (content, _) = line.cut('#')
+    draft.add(content.words().list(), index + 1) catch e {
+      fail Mistake { line: index + 1, message: e.message }
+    }
+  }
+
+  draft.finish()
+}
+
+fn Draft.add(edit self, words: [Str], line: Int) {
+  keyword = words.first() else return
+  rest = words[1..]
+  match keyword {
+    "speed" => set_once(edit @speed, keyword, read_length(keyword, rest))
+    "distance" => set_once(edit @distance, keyword, read_length(keyword, rest))
+    "stage" => set_once(edit @stage, keyword, read_stage(rest))
+    "dancer" => @add_dancer(rest, line)
+    "formation" => @add_formation(rest, line)
+    "spot" => @add_spot(rest, line)
+    else => fail BadLine {
+      message: "expected speed, distance, stage, dancer, formation or spot, but found \"{keyword}\"",
+    }
+  }
+}
+
+fn set_once<T>(edit setting: T?, keyword: Str, take value: T) {
+  if setting is not none { fail BadLine { message: "the {keyword} is given twice" } }
+  setting = value
+}
+
+fn Draft.add_dancer(edit self, words: [Str], line: Int) {
+  [_, .., "at", x, y] = words else fail expected("dancer NAME at X Y")
+  name = read_name(words[..words.size - 3])
+  start = read_point(x, y)
+  if not @name_keys.add(unicode.name_key(name)) {
+    fail BadLine { message: "there's already a dancer called {name}" }
+  }
+
+  @dancers.push(Dancer { name, start })
+  @places.push((start, line))
+}
+
+fn Draft.add_formation(edit self, words: [Str], line: Int) {
+  [_, .., "in", number, "counts" | "count"] = words else fail expected("formation NAME in N counts")
+  name = read_name(words[..words.size - 3])
+  counts = read_counts(number) else fail BadLine {
+    message: "\"{number}\" isn't a whole number of counts from 1 to {show.max_counts}",
+  }
+
+  @formations.push(Formation { name, counts, spots: [] })
+  @formation_lines.push(line)
+}
+
+fn Draft.add_spot(edit self, words: [Str], line: Int) {
+  [x, y] = words else fail expected("spot X Y")
+  if @formations.is_empty() {
+    fail BadLine { message: "a spot has to come after its formation" }
+  }
+
+  spot = read_point(x, y)
+  @formations[@formations.size - 1].spots.push(spot)
+  @places.push((spot, line))
+}
+
+fn Draft.finish(self) -> Show {
+  speed = @speed else fail missing("speed LENGTH")
+  distance = @distance else fail missing("distance LENGTH")
+  if @dancers.is_empty() { fail missing("dancer NAME at X Y") }
+  if @formations.is_empty() { fail missing("formation NAME in N counts") }
+
+  for index, formation in @formations {
+    if formation.spots.size != @dancers.size {
+      spots = formation.spots.size.with_noun("spot", "spots")
+      dancers = @dancers.size.with_noun("dancer", "dancers")
+      fail Mistake {
+        line: @formation_lines[index],
+        message: "{formation.name} has {spots} for {dancers}",
+      }
+    }
+  }
+
+  stage = @stage else Stage.around(@places.map(((place, _)) => place))
+  for (place, line) in @places {
+    if not stage.has(place) {
+      fail Mistake { line, message: "{point_text(place)} is off the stage" }
+    }
+  }
+
+  Show { limits: Limits { speed, distance, stage }, dancers: @dancers, formations: @formations }
+}
+
+fn read_stage(words: [Str]) -> Stage {
+  [x1, y1, "to", x2, y2] = words else fail expected("stage X Y to X Y")
+  Stage.around([read_point(x1, y1), read_point(x2, y2)])
+}
+
+fn read_length(keyword: Str, words: [Str]) -> Length {
+  [word] = words else fail expected("{keyword} LENGTH")
+  Length.of(read_number(word)) else fail BadLine { message: "the {keyword} has to be more than 0" }
+}
+
+fn read_point(x: Str, y: Str) -> Point { Point { x: read_number(x), y: read_number(y) } }
+
+fn read_number(word: Str) -> Coordinate {
+  show.read_coordinate(word) else {
+    most = length_text(max_length)
+    fail BadLine {
+      message: "\"{word}\" isn't a number from -{most} to {most} with at most 3 decimal places",
+    }
+  }
+}
+
+fn read_counts(word: Str) -> Counts? { Counts.of(try word.to_int()) }
+
+fn read_name(words: [Str]) -> Text {
+  name = words.join(" ")
+  if name.char_list().any(char => char.is_unsafe_to_print()) {
+    fail BadLine { message: "a name can't have a control character" }
+  }
+
+  name
+}
+
+fn expected(form: Str) -> BadLine { BadLine { message: "expected \"{form}\"" } }
+
+fn missing(form: Str) -> Mistake {
+  Mistake { line: none, message: "there's no \"{form}\" line" }
+}

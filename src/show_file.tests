@@ -1,0 +1,105 @@
+const duet = """
+  # Every kind of line
+  speed 1.5
+  distance .8   # an arm's length
+  stage 5 -1 to -5 6
+
+  dancer Ann at -1 0
+  dancer Mary  Jo at 1.25 0
+  formation Lean in in 8 counts
+    spot 0 2
+    spot 0 4.001
+  """
+
+fn mistake(text: Str) -> Text {
+  _ = parse(text) catch e { return "{e.line else 0}: {e.message}" }
+  "no mistake"
+}
+
+// Returns the mistake that comes of changing a part of the duet.
+fn mistake_with(part: Str, changed: Str) -> Text { mistake(duet.replace(part, changed)) }
+
+test "reads every kind of line" {
+  expect parse(duet) == Show {
+    limits: Limits {
+      speed: 1500,
+      distance: 800,
+      stage: Stage { low: Point { x: -5000, y: -1000 }, high: Point { x: 5000, y: 6000 } },
+    },
+    dancers: [
+      Dancer { name: "Ann", start: Point { x: -1000, y: 0 } },
+      Dancer { name: "Mary Jo", start: Point { x: 1250, y: 0 } },
+    ],
+    formations: [
+      Formation {
+        name: "Lean in",
+        counts: 8,
+        spots: [Point { x: 0, y: 2000 }, Point { x: 0, y: 4001 }],
+      },
+    ],
+  }
+}
+
+test "reads a file from Windows" {
+  expect parse("\u{feff}" + duet.replace("\n", "\r\n")) == parse(duet)
+}
+
+test "with no stage line, the stage just fits the places" {
+  expect parse(duet.replace("stage", "#")).limits.stage
+    == Stage { low: Point { x: -1000, y: 0 }, high: Point { x: 1250, y: 4001 } }
+}
+
+test "a line of the wrong form is refused" {
+  expect mistake_with("speed", "sped")
+    == `2: expected speed, distance, stage, dancer, formation or spot, but found "sped"`
+  expect mistake_with("1.5", "1.5 m") == `2: expected "speed LENGTH"`
+  expect mistake_with(" to ", " ") == `4: expected "stage X Y to X Y"`
+  expect mistake_with("Ann ", "") == `6: expected "dancer NAME at X Y"`
+  expect mistake_with(" counts", "") == `8: expected "formation NAME in N counts"`
+  expect mistake_with("0 2", "0 2 3") == `9: expected "spot X Y"`
+  expect mistake_with("Ann", "A\u{1b}nn") == "6: a name can't have a control character"
+}
+
+test "a number is refused, and never rounded, if it doesn't fit" {
+  number = each("4.0001", "100000.001", "-100001", "1e99", "four", "NaN", "4,5")
+  expect mistake_with("4.001", number)
+    == "10: \"{number}\" isn't a number from -100000 to 100000 with at most 3 decimal places"
+}
+
+test "the counts are a whole number in range" {
+  counts = each("0", "-1", "2.5", "10001", "99999999999999999999")
+  expect mistake_with("in 8", "in {counts}")
+    == "8: \"{counts}\" isn't a whole number of counts from 1 to 10000"
+}
+
+test "lines that don't make a show are refused" {
+  expect mistake_with("1.5", "0") == "2: the speed has to be more than 0"
+  expect mistake_with(".8", "-1") == "3: the distance has to be more than 0"
+  expect mistake_with("distance", "speed") == "3: the speed is given twice"
+  expect mistake_with("Mary  Jo", "ANN") == "7: there's already a dancer called ANN"
+  expect mistake_with("formation", "#") == "9: a spot has to come after its formation"
+  expect mistake_with("spot 0 2", "") == "8: Lean in has 1 spot for 2 dancers"
+  expect mistake_with("dancer Ann", "#") == "8: Lean in has 2 spots for 1 dancer"
+  expect mistake_with("4.001", "6.001") == "10: (0, 6.001) is off the stage"
+  expect mistake_with("-1 0", "-6 0") == "6: (-6, 0) is off the stage"
+}
+
+test "a missing line is named" {
+  expect mistake("") == `0: there's no "speed LENGTH" line`
+  expect mistake("speed 1") == `0: there's no "distance LENGTH" line`
+  expect mistake("speed 1\ndistance 1") == `0: there's no "dancer NAME at X Y" line`
+  expect mistake("speed 1\ndistance 1\ndancer A at 0 0")
+    == `0: there's no "formation NAME in N counts" line`
+}
+
+test "a coordinate reads back as it's written" (thousandths: Coordinate) {
+  expect show.read_coordinate(show.column_text(thousandths)) == thousandths
+  expect show.read_coordinate(length_text(thousandths)) == thousandths
+}
+
+test "a damaged file is read or refused, with no panic" (position: u16, new_byte: u8?) {
+  var bytes = copy duet.bytes
+  index = Int(position) % bytes.size
+  if new_byte is some(byte) { bytes[index] = byte } else { bytes.truncate(index) }
+  _ = mistake(bytes.utf8_lossy())
+}
