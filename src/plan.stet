@@ -1,0 +1,126 @@
+// The rules of a safe plan, and the one check that makes a Plan. The search may propose anything,
+// since sheets are only made from a Plan.
+import ./geometry { Point, Step, are_always_apart, is_no_longer_than, keep_apart }
+import ./show { Limits, Show }
+
+// Where everyone is on one count, in the order of the show's dancers.
+pub type Frame = List<Point>
+
+// `frames` begins with count 0, the starting places.
+pub type Plan { pub readonly show: Show, pub readonly frames: List<Frame> }
+  claim covers_every_count(@show, @frames)
+  claim obeys_limits(@show.limits, @frames)
+  claim makes_formations(@show, @frames)
+
+pub spec fn covers_every_count(show: Show, frames: [Frame]) -> Bool {
+  frames.size == show.formations.sum(formation => formation.counts) + 1
+    and frames.size > 0
+    and frames[0] == show.dancers.map(dancer => dancer.start)
+    and every frame in frames { frame.size == show.dancers.size }
+}
+
+pub spec fn obeys_limits(limits: Limits, frames: [Frame]) -> Bool {
+  (every frame in frames { is_on_stage(limits, frame) })
+    and every count in 1..frames.size { is_safe_count(limits, frames[count - 1], frames[count]) }
+}
+
+// The stage is convex, so a step between two places on it stays on it.
+spec fn is_on_stage(limits: Limits, frame: [Point]) -> Bool {
+  every place in frame {
+    limits.stage.low.x <= place.x <= limits.stage.high.x
+      and limits.stage.low.y <= place.y <= limits.stage.high.y
+  }
+}
+
+spec fn is_safe_count(limits: Limits, before: [Point], after: [Point]) -> Bool {
+  before.size == after.size
+    and (every a in 0..before.size { is_no_longer_than(step_of(before, after, a), limits.speed) })
+    and every a in 0..before.size {
+      every b in 0..a {
+        are_always_apart(step_of(before, after, a), step_of(before, after, b), limits.distance)
+      }
+    }
+}
+
+pub spec fn makes_formations(show: Show, frames: [Frame]) -> Bool {
+  every index, formation in show.formations {
+    arrival = show.formations[..index + 1].sum(each => each.counts)
+    0 <= arrival < frames.size and fills(frames[arrival], formation.spots)
+  }
+}
+
+// Each spot has exactly one dancer, and each dancer is on a spot.
+spec fn fills(frame: [Point], spots: [Point]) -> Bool {
+  (every spot in spots { frame.count(place => place == spot) == 1 })
+    and every place in frame { spots.has(place) }
+}
+
+// Returns a Plan if the frames keep every rule, and none if they don't.
+pub fn Plan.check(show: Show, frames: [Frame]) -> Plan? {
+  claim (result is not none)
+    == (covers_every_count(show, frames)
+      and obeys_limits(show.limits, frames)
+      and makes_formations(show, frames))
+  claim if result is some(plan) { plan.show == show and plan.frames == frames }
+
+  if not check_counts(show, frames) { return none }
+  if not check_limits(show.limits, frames) { return none }
+  if not check_formations(show, frames) { return none }
+  Plan { show, frames }
+}
+
+fn check_counts(show: Show, frames: [Frame]) -> Bool {
+  claim result == covers_every_count(show, frames)
+
+  frames.size == show.formations.sum(formation => formation.counts) + 1
+    and frames[0] == show.dancers.map(dancer => dancer.start)
+    and frames.all(frame => frame.size == show.dancers.size)
+}
+
+fn check_limits(limits: Limits, frames: [Frame]) -> Bool {
+  claim result == obeys_limits(limits, frames)
+
+  if not frames.all(frame => frame.all(place => limits.stage.has(place))) { return false }
+  for count in 1..frames.size {
+    if not check_count(limits, frames[count - 1], frames[count]) { return false }
+  }
+
+  true
+}
+
+fn check_count(limits: Limits, before: [Point], after: [Point]) -> Bool {
+  claim result == is_safe_count(limits, before, after)
+
+  if before.size != after.size { return false }
+  for a in 0..before.size {
+    step = step_of(before, after, a)
+    if not step.is_within(limits.speed) { return false }
+    for b in 0..a {
+      if not keep_apart(step, step_of(before, after, b), limits.distance) { return false }
+    }
+  }
+
+  true
+}
+
+fn check_formations(show: Show, frames: [Frame]) -> Bool {
+  claim result == makes_formations(show, frames)
+
+  var arrival = 0
+  for index, formation in show.formations {
+    invariant arrival == show.formations[..index].sum(each => each.counts)
+
+    arrival += formation.counts
+    frame = frames.get(arrival) else return false
+    if not formation.spots.all(spot => frame.count(place => place == spot) == 1) { return false }
+    if not frame.all(place => formation.spots.has(place)) { return false }
+  }
+
+  true
+}
+
+pub fn step_of(before: [Point], after: [Point], dancer: Int) -> Step {
+  claim result.from == before[dancer] and result.to == after[dancer]
+
+  Step { from: before[dancer], to: after[dancer] }
+}
