@@ -16,6 +16,9 @@ pub fn squared_distance(a: Point, b: Point) -> Int {
   (a.x - b.x) * (a.x - b.x) + (a.y - b.y) * (a.y - b.y)
 }
 
+// This is rounded down, so it's for showing to people and not for deciding what's safe.
+pub fn distance(a: Point, b: Point) -> Int { squared_distance(a, b).isqrt() }
+
 pub fn Step.is_within(self, limit: Length) -> Bool {
   claim result == is_no_longer_than(self, limit)
 
