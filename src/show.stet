@@ -1,5 +1,5 @@
 // What the choreographer asks for.
-import ./geometry { Coordinate, Length, Point }
+import ./geometry { Coordinate, Length, Point, squared_distance }
 
 pub const max_counts = 10_000
 
@@ -18,6 +18,11 @@ pub data Limits { speed: Length, distance: Length, stage: Stage }
 
 pub data Show { limits: Limits, dancers: List<Dancer>, formations: List<Formation> }
   where every formation in formations { formation.spots.size == dancers.size }
+
+pub fn Limits.can_reach(self, from: Point, to: Point, counts: Int) -> Bool {
+  reach = i128(@speed * counts)
+  squared_distance(from, to) <= reach * reach
+}
 
 pub fn Stage.has(self, point: Point) -> Bool {
   @low.x <= point.x <= @high.x and @low.y <= point.y <= @high.y
