@@ -1,0 +1,27 @@
+// Plans a whole show, a transition at a time. Every formation is full, so who takes which spot of
+// one makes no difference to whether the next can be reached.
+import ./plan { Frame, Plan }
+import ./show { Show }
+import ./transition { Obstacle, Transition }
+
+// The first transition that has no plan. It leads to the formation at `index`.
+pub data Trouble { index: Int, transition: Transition, obstacle: Obstacle }
+
+pub fn plan_show(show: Show) -> Plan {
+  claim if succeeds { result.show == show }
+
+  var frames: List<Frame> = [show.dancers.map(dancer => dancer.start)]
+  for index, formation in show.formations {
+    transition = Transition {
+      limits: show.limits,
+      from: frames[frames.size - 1],
+      spots: formation.spots,
+      counts: formation.counts,
+    }
+
+    solved = transition.solve() catch obstacle { fail Trouble { index, transition, obstacle } }
+    frames.extend(solved[1..])
+  }
+
+  Plan.check(show, frames) else panic("the search returned a plan that breaks a rule")
+}

@@ -1,0 +1,59 @@
+import ./faults { Fault }
+import ./helpers { show_text }
+import ./show { point_text }
+import ./show_file
+
+fn planned(limits: Str, starts: Str, formations: [(Int, Str)]) -> Plan {
+  plan_show(show_file.parse(show_text(limits, starts, formations)))
+}
+
+fn path(found: Plan, dancer: Int) -> Text {
+  found.frames.map(frame => point_text(frame[dancer])).join(" ")
+}
+
+fn obstacle(limits: Str, starts: Str, counts: Int, spots: Str) -> Obstacle? {
+  _ = planned(limits, starts, [(counts, spots)]) catch Trouble(trouble) { return trouble.obstacle }
+  none
+}
+
+const plain = "speed 1, distance 1"
+
+test "dancers go straight to the near spots, one formation after another" {
+  found = planned(plain, "0 0, 3 0", [(2, "3 2, 0 1"), (1, "4 2, 0 1")])
+  expect path(found, 0) == "(0, 0) (0, 0.5) (0, 1) (0, 1)"
+  expect path(found, 1) == "(3, 0) (3, 1) (3, 2) (4, 2)"
+}
+
+test "a line shifts along, and nobody runs from one end to the other" {
+  found = planned("speed 9, distance 1", "0 0, 1 0, 2 0", [(1, "1 0, 2 0, 3 0")])
+  expect path(found, 0) == "(0, 0) (1, 0)"
+}
+
+test "a line at exactly the least distance can travel on a slant" {
+  found = planned(plain, "0 0, 0.6 0.8", [(3, "1 0.5, 1.6 1.3")])
+  expect path(found, 1) == "(0.6, 0.8) (0.933, 0.967) (1.267, 1.133) (1.6, 1.3)"
+}
+
+test "the least walking gives way to the speed limit" {
+  // The squares add up to the least if A stays put, but then B would have to go 4.5.
+  found = planned("speed 4.3, distance 0.1", "0 0, -2 3", [(1, "0 0, 2.5 3")])
+  expect path(found, 0) == "(0, 0) (2.5, 3)"
+}
+
+test "exactly the top speed is allowed, and no more" {
+  expect obstacle(plain, "0 0", 5, "3 4") is none
+  expect obstacle(plain, "0 0", 5, "3 4.001") == :too_few_spots([0], [])
+}
+
+test "says what rules a transition out" {
+  expect obstacle(plain, "0 0, 5 0, 5.999 0", 9, "0 0, 2 0, 4 0") == :crowded_start([(1, 2)])
+  expect obstacle(plain, "0 0, 2 0", 9, "1.5 0, 1 0") == :crowded_spots([(0, 1)], [1, 0])
+  expect obstacle(plain, "0 0, 2 0, 9 0", 1, "1 0, 8 0, 10 0") == :too_few_spots([0, 1], [0])
+  expect obstacle(plain, "0 0, 1 0, 2 0", 3, "0 1, 1 1, 9 9") == :too_few_dancers([], [2])
+}
+
+test "a pass that's only too close between the counts is refused" {
+  // Whoever goes where, they're 1 apart on both counts, and 0.707 apart half way.
+  expect obstacle(plain, "-0.5 0, 0.5 0", 1, "0 -0.5, 0 0.5")
+    == :unsolved([Fault { count: 1, breach: :too_close(0, 1) }])
+}
