@@ -24,6 +24,12 @@ pub fn Limits.can_reach(self, from: Point, to: Point, counts: Int) -> Bool {
   squared_distance(from, to) <= reach * reach
 }
 
+// Returns the fewest counts for which `can_reach` is true.
+pub fn Limits.counts_to_reach(self, from: Point, to: Point) -> Int {
+  whole_counts = geometry.distance(from, to) / @speed
+  if @can_reach(from, to, whole_counts) { whole_counts } else { whole_counts + 1 }
+}
+
 pub fn Stage.has(self, point: Point) -> Bool {
   @low.x <= point.x <= @high.x and @low.y <= point.y <= @high.y
 }

@@ -1,0 +1,58 @@
+import ./helpers { show_text }
+import ./show_file
+
+fn message(starts: Str, formations: [(Int, Str)]) -> Text {
+  asked = show_file.parse(show_text("speed 1, distance 1", starts, formations))
+  _ = planner.plan_show(asked) catch trouble { return trouble_text(asked, trouble) }
+  "no trouble"
+}
+
+test "dancers who start too close" {
+  expect message("0 0, 5 0, 5.5 0", [(9, "0 0, 2 0, 4 0")]) == """
+    No safe plan exists for transition 1, from the start to F1.
+    Dancers in trouble: B and C
+      B from (5, 0) and C from (5.5, 0) start 0.5 apart, and the least distance is 1.
+    """
+}
+
+test "spots that are too close" {
+  expect message("0 0, 2 0", [(9, "1.5 0, 1 0")]) == """
+    No safe plan exists for transition 1, from the start to F1.
+    Dancers in trouble: A and B
+      A on spot 2 (1, 0) and B on spot 1 (1.5, 0) would be 0.5 apart, and the least distance is 1.
+    """
+}
+
+test "dancers with too few spots in reach" {
+  expect message("0 0, 2 0, 9 0", [(1, "1 0, 8 0, 10 0")]) == """
+    No safe plan exists for transition 1, from the start to F1.
+    Dancers in trouble: A and B
+      A from (0, 0) and B from (2, 0) can reach only spot 1 (1, 0) in 1 count.
+      The nearest miss is B from (2, 0), who needs 6 counts to reach spot 2 (8, 0).
+    """
+}
+
+test "a spot that's out of everyone's reach" {
+  expect message("0 0, 1 0, 2 0", [(3, "0 1, 1 1, 2 4.001")]) == """
+    No safe plan exists for transition 1, from the start to F1.
+    Dancers in trouble: C
+      Nobody can reach spot 3 (2, 4.001) in 3 counts.
+      The nearest miss is C from (2, 0), who needs 5 counts to reach spot 3 (2, 4.001).
+    """
+}
+
+test "a later transition is named, and counted as the sheets would be" {
+  formations: List<(Int, Str)> = [(4, "9 0, -0.5 0, 0.5 0"), (1, "9 0, 0 -0.5, 0 0.5")]
+  expect message("9 2, -0.5 2, 0.5 2", formations) == """
+    No safe plan was found for transition 2, from F1 to F2.
+    Dancers in trouble: B and C
+      In the best try, B from (-0.5, 0) and C from (0.5, 0) come too close between counts 4 and 5.
+    """
+}
+
+test "a long report is cut short, but names everyone" {
+  lines = message("0 0, 0 0, 0 0, 0 0, 0 0, 0 0", [(9, "0 0, 1 0, 2 0, 3 0, 4 0, 5 0")]).lines()
+  expect lines.size == 13
+  expect lines[1] == "Dancers in trouble: A, B, C, D, E and F"
+  expect lines[12] == "  And 5 more."
+}
