@@ -57,3 +57,25 @@ test "a pass that's only too close between the counts is refused" {
   expect obstacle(plain, "-0.5 0, 0.5 0", 1, "0 -0.5, 0 0.5")
     == :unsolved([Fault { count: 1, breach: :too_close(0, 1) }])
 }
+
+test "with a count to spare, the same pass is made by a detour" {
+  found = planned(plain, "-0.5 0, 0.5 0", [(2, "0 -0.5, 0 0.5")])
+  expect path(found, 0) == "(-0.5, 0) (-0.5, -0.5) (0, -0.5)"
+  expect path(found, 1) == "(0.5, 0) (0.5, 0.5) (0, 0.5)"
+}
+
+test "a block at exactly the least distance can change its shape" {
+  block = "0 0, 1 0, 2 0, 3 0, 0 1, 1 1, 2 1, 3 1"
+  turned = "1 -1, 2 -1, 1 0, 2 0, 1 1, 2 1, 1 2, 2 2"
+  expect obstacle("speed 0.5, distance 1", block, each(4, 7, 8, 33), turned) is none
+}
+
+test "steps that rounding would make too long are evened out" {
+  // That's 0.9996 a count, and the straight line's second step rounds to (0.708, 0.707).
+  expect obstacle(plain, "0 0", 3, "2.122 2.119") is none
+}
+
+test "two dancers can't turn on a stage that's too small for it" {
+  limits = "speed 1, distance 1, stage 0 0 to 0.8 0.8"
+  expect obstacle(limits, "0 0, 0.8 0.8", 16, "0 0.8, 0.8 0") is :unsolved(_)
+}

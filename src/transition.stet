@@ -31,10 +31,9 @@ pub fn Transition.solve(self) -> List<Frame> {
   neighbors = @crowded_pairs(to)
   if not neighbors.is_empty() { fail Obstacle.crowded_spots(neighbors, choices) }
 
-  frames = paths.straight(@from, to, @counts)
-  found = faults.find(@limits, frames)
-  if not found.is_empty() { fail Obstacle.unsolved(found) }
-  frames
+  attempt = paths.lay_out(@limits, @from, to, @counts)
+  if not attempt.faults.is_empty() { fail Obstacle.unsolved(attempt.faults) }
+  attempt.frames
 }
 
 fn Transition.crowded_pairs(self, frame: [Point]) -> List<(Int, Int)> {

@@ -1,0 +1,93 @@
+// Mends one breach by moving the dancers in it as little as will do. Floats only choose where to
+// push: the places are whole numbers again before anything is tested.
+import ./faults { Breach }
+import ./geometry { Point, Step }
+import ./show { Limits, Stage }
+
+// A push goes this much further than it has to, which settles a crowd in far fewer rounds.
+const overshoot = 1.5
+
+// It's also longer by this many thousandths, so that rounding can't undo it.
+const margin = 1.0
+
+// A stretch of counts in which everyone goes straight. An end that's a formation can't be moved.
+pub data Leg { counts: Int, is_start_free: Bool, is_end_free: Bool }
+
+type Vector { x: F64, y: F64 }
+
+fn Vector.between(from: Point, to: Point) -> Vector {
+  Vector { x: F64(to.x - from.x), y: F64(to.y - from.y) }
+}
+
+fn Vector.plus(self, other: Vector) -> Vector { Vector { x: @x + other.x, y: @y + other.y } }
+fn Vector.times(self, factor: F64) -> Vector { Vector { x: @x * factor, y: @y * factor } }
+fn Vector.dot(self, other: Vector) -> F64 { @x * other.x + @y * other.y }
+fn Vector.length(self) -> F64 { @dot(self).sqrt() }
+
+// Returns the same direction with a length of 1, or none if there's too little to go by.
+fn Vector.direction(self) -> Vector? {
+  length = @length()
+  if length < 1e-6 { none } else { @times(1.0 / length) }
+}
+
+// An earlier push may have mended the breach already, and then this does nothing.
+pub fn mend(limits: Limits, leg: Leg, breach: Breach, edit before: [Point], edit after: [Point]) {
+  match breach {
+    :too_fast(dancer) => shorten(limits, leg, edit before[dancer], edit after[dancer])
+    :too_close(a, b) => separate(limits, leg, a, b, edit before, edit after)
+  }
+}
+
+fn shorten(limits: Limits, leg: Leg, edit from: Point, edit to: Point) {
+  if limits.can_reach(from, to, leg.counts) { return }
+  step = Vector.between(from, to)
+  forward = step.direction() else panic("a step that's too long has a direction")
+  excess = step.length() - F64(limits.speed * leg.counts)
+  free_ends = if leg.is_start_free and leg.is_end_free { 2.0 } else { 1.0 }
+  pull = overshoot * excess / free_ends + margin
+  if leg.is_start_free { push(limits.stage, edit from, forward.times(pull)) }
+  if leg.is_end_free { push(limits.stage, edit to, forward.times(-pull)) }
+}
+
+// Pushes two dancers apart at the instant when they're nearest, each by half.
+fn separate(limits: Limits, leg: Leg, a: Int, b: Int, edit before: [Point], edit after: [Point]) {
+  (step_a, step_b) =
+    (Step { from: before[a], to: after[a] }, Step { from: before[b], to: after[b] })
+  if geometry.keep_apart(step_a, step_b, limits.distance) { return }
+
+  // This is where a is as b sees it, and `time` is the fraction of the leg when they're nearest.
+  start = Vector.between(before[b], before[a])
+  drift = Vector.between(after[b], after[a]).plus(start.times(-1.0))
+  is_drifting = drift.length() > 0.0
+  time = if is_drifting { (-start.dot(drift) / drift.dot(drift)).clamp(0.0, 1.0) } else { 0.5 }
+  gap = start.plus(drift.times(time))
+
+  // Dancers who would meet head on step to the side.
+  sideways = Vector { x: -drift.y, y: drift.x }
+  away = gap.direction() else sideways.direction() else Vector { x: 1.0, y: 0.0 }
+
+  // An end of the leg moves that instant's place by its leverage. With little leverage the push
+  // would be huge, so it's held to half the least distance, and a later round does the rest.
+  start_leverage = if leg.is_start_free { 1.0 - time } else { 0.0 }
+  end_leverage = if leg.is_end_free { time } else { 0.0 }
+  strongest = max(start_leverage, end_leverage)
+  if strongest == 0.0 { return }
+  least = F64(limits.distance)
+  total = 2.0 * (start_leverage * start_leverage + end_leverage * end_leverage)
+  size = min(overshoot * (least - gap.length()) * strongest / total, least / 2.0) + margin
+
+  at_start = away.times(size * start_leverage / strongest)
+  at_end = away.times(size * end_leverage / strongest)
+  push(limits.stage, edit before[a], at_start)
+  push(limits.stage, edit before[b], at_start.times(-1.0))
+  push(limits.stage, edit after[a], at_end)
+  push(limits.stage, edit after[b], at_end.times(-1.0))
+}
+
+// A dancer who is pushed against the edge of the stage slides along it.
+fn push(stage: Stage, edit place: Point, by: Vector) {
+  place = Point {
+    x: (F64(place.x) + by.x).round().to_int_clamped(stage.low.x, stage.high.x),
+    y: (F64(place.y) + by.y).round().to_int_clamped(stage.low.y, stage.high.y),
+  }
+}
