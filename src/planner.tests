@@ -79,3 +79,17 @@ test "two dancers can't turn on a stage that's too small for it" {
   limits = "speed 1, distance 1, stage 0 0 to 0.8 0.8"
   expect obstacle(limits, "0 0, 0.8 0.8", 16, "0 0.8, 0.8 0") is :unsolved(_)
 }
+
+test "if the nearest spots have no safe paths, dancers trade them" {
+  // Of the six ways to share out these spots, only the third cheapest is safe.
+  found = planned("speed 9, distance 2", "4 3, 5 1, 1 4", [(1, "1 0, 1 4, 4 1")])
+  expect found.frames[1].map(point_text) == ["(1, 4)", "(4, 1)", "(1, 0)"]
+}
+
+test "a search at the largest lengths doesn't overflow, whether or not it succeeds" {
+  limits = "speed 100000, distance 100000"
+  starts = "-100000 -100000, -100000 0, -100000 100000, 0 -100000, 0 100000, 100000 0"
+  spots = "100000 -100000, 100000 100000, -100000 -50000, -100000 50000, 0 0, 100000 0"
+  expect obstacle(limits, starts, 2, spots) is none
+  expect obstacle(limits, "-50000 0, 50000 0", 1, "0 -50000, 0 50000") is :unsolved(_)
+}

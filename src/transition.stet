@@ -1,10 +1,22 @@
 // Plans the way from one formation to the next.
+import random
 import ./faults { Fault }
 import ./geometry { Point, squared_distance }
 import ./matching
-import ./paths
+import ./paths { Attempt }
 import ./plan { Frame }
 import ./show { Counts, Limits }
+
+// If the first way of sharing out the spots has no safe paths, up to this many more are tried.
+const max_retries = 150
+
+// A large transition gets fewer, so that a hopeless one doesn't take hours. Its retries lay out at
+// most this many steps in all, where a step is one dancer's count.
+const max_retried_steps = 30_000
+
+// What's added to the cost of giving a dancer a spot, as that has led to trouble before. Each retry
+// adds less than 5e16, so `max_retries` of them fit in an Int.
+type Penalties = List<List<Int>>
 
 pub data Transition { limits: Limits, from: Frame, spots: List<Point>, counts: Counts }
   where from.size == spots.size
@@ -27,14 +39,50 @@ pub fn Transition.solve(self) -> List<Frame> {
   if not crowded.is_empty() { fail Obstacle.crowded_start(crowded) }
 
   choices = @nearest_spots()
-  to = choices.map(spot => @spots[spot])
-  neighbors = @crowded_pairs(to)
+  neighbors = @crowded_pairs(@places(choices))
   if not neighbors.is_empty() { fail Obstacle.crowded_spots(neighbors, choices) }
 
-  attempt = paths.lay_out(@limits, @from, to, @counts)
-  if not attempt.faults.is_empty() { fail Obstacle.unsolved(attempt.faults) }
-  attempt.frames
+  best = @search(choices)
+  if not best.faults.is_empty() { fail Obstacle.unsolved(best.faults) }
+  best.frames
 }
+
+// Returns the first safe attempt, or else the one with the fewest faults. After each failure, the
+// spots of the dancers in trouble cost them more, until it's cheaper for some of them to trade.
+fn Transition.search(self, take first_choices: List<Int>) -> Attempt {
+  var choices = first_choices, latest = @attempt(choices), best = latest
+  var penalties: Penalties = List.filled(@spots.size, List.filled(@spots.size, 0))
+
+  // The seed is fixed, so that a file always gives the same sheets.
+  var rng = random.new(1)
+  for _ in 0..min(max_retries, max_retried_steps / (@spots.size * @counts)) {
+    if best.faults.is_empty() { break }
+    for dancer in Set.of(latest.faults.flat_map(fault => fault.breach.dancers())) {
+      spot = choices[dancer]
+      scale = @limits.distance * @limits.distance + squared_distance(@from[dancer], @spots[spot])
+      penalties[dancer][spot] += rng.below(scale) / 2
+    }
+
+    next = matching.cheapest(@spots.size, (dancer, spot) => {
+      (try @cost(dancer, spot)) + penalties[dancer][spot]
+    }) catch _ {
+      panic("penalties put no spot out of reach")
+    }
+
+    if next == choices { continue }
+    choices = next
+    latest = @attempt(choices)
+    if latest.faults.size < best.faults.size { best = latest }
+  }
+
+  best
+}
+
+fn Transition.attempt(self, choices: [Int]) -> Attempt {
+  paths.lay_out(@limits, @from, @places(choices), @counts)
+}
+
+fn Transition.places(self, choices: [Int]) -> Frame { choices.map(spot => @spots[spot]) }
 
 fn Transition.crowded_pairs(self, frame: [Point]) -> List<(Int, Int)> {
   faults.close_pairs(@limits.distance, frame, frame)
