@@ -1,4 +1,5 @@
 // These tests run the real main on a simulated machine.
+import random
 import server/scenarios { CommandResult, run_command, start_command }
 import ./helpers { show_text }
 
@@ -59,5 +60,118 @@ test "sheets that can't be written exit with 3" with scenarios {
     process = start_command("solo")
     process.close_output()
     expect process.wait_for_exit(1m) == 3
+  })
+}
+
+// Random shows, judged by their sheets alone. Nothing below calls the program's own code.
+
+type Place = (F64, F64)
+
+// The least distance is 1. `formations` has the counts and spots of each.
+type RandomShow { speed: F64, starts: List<Place>, formations: List<(Int, List<Place>)> }
+
+// Picks places from a 4 by 4 grid. At a spacing of 1, neighbors are as close as they may be.
+fn random_places(edit rng: random.Rng, dancers: Size) -> List<Place> {
+  spacing = 1.0 + 0.125 * F64(rng.below(3))
+  shift = 0.25 * F64(rng.below(4))
+  cells = rng.sample(List.filled_by(16, cell => cell), dancers)
+  cells.map(cell => (F64(cell % 4) * spacing - shift, F64(cell / 4) * spacing + shift))
+}
+
+fn random_show(edit rng: random.Rng, speed: F64, least_counts: Int) -> RandomShow {
+  dancers = rng.between(1, 7)
+  starts = random_places(edit rng, dancers)
+  formations = List.filled_by(rng.between(1, 3), _ => {
+    (least_counts + rng.below(5), random_places(edit rng, dancers))
+  })
+
+  RandomShow { speed, starts, formations }
+}
+
+fn places_text(places: [Place]) -> Text { places.map(((x, y)) => "{x} {y}").join(", ") }
+
+fn RandomShow.file(self, stage: Str) -> Text {
+  formations = @formations.map(((counts, spots)) => (counts, places_text(spots)))
+  show_text(
+    "speed {@speed}, distance 1, {stage}",
+    places_text(@starts),
+    formations.map(((counts, spots)) => (counts, spots[..])),
+  )
+}
+
+fn read_path(sheet: Str) -> List<Place> {
+  var path = List<Place>()
+  for count, row in sheet.lines()[2..] {
+    cells = row.words().list()
+    expect cells[0] == "{count}"
+    path.push((cells[1].to_float() else panic("x"), cells[2].to_float() else panic("y")))
+  }
+
+  path
+}
+
+fn gap(a: Place, b: Place) -> F64 { ((a.0 - b.0).powi(2) + (a.1 - b.1).powi(2)).sqrt() }
+
+fn place_at(path: [Place], count: Int, part: F64) -> Place {
+  (from, to) = (path[count - 1], path[count])
+  (from.0 + (to.0 - from.0) * part, from.1 + (to.1 - from.1) * part)
+}
+
+// This only covers the floats' own error, and is far below the thousandth that a sheet shows.
+const float_error = 1e-9
+
+// Expects the sheets to keep every rule, on a stage from `low` to `high` in both directions.
+fn RandomShow.expect_safe(self, stdout: Str, low: F64, high: F64) {
+  paths = stdout.split_text("\n\n").list().map(read_path)
+  expect paths.map(path => path[0]) == @starts
+
+  var total = 0
+  for (counts, spots) in @formations {
+    total += counts
+    for spot in spots { expect paths.count(path => path[total] == spot) == 1 }
+  }
+
+  for dancer, path in paths {
+    expect path.size == total + 1
+    expect path.all(((x, y)) => low <= x <= high and low <= y <= high)
+    for count in 1..=total {
+      expect gap(path[count - 1], path[count]) <= @speed + float_error
+      for other in paths[..dancer] {
+        for sample in 0..=32 {
+          part = F64(sample) / 32.0
+          expect gap(place_at(path, count, part), place_at(other, count, part)) >= 1.0 - float_error
+        }
+      }
+    }
+  }
+}
+
+test "a hurried show gets safe sheets, or none and the names of those in trouble" (seed: u64)
+    with scenarios {
+  set_time_limit(120s)
+  var rng = random.new(seed)
+  speed = 0.25 * F64(rng.between(3, 12))
+  asked = random_show(edit rng, speed, 1)
+  with_tool(() => {
+    result = run_command("-", input: asked.file("stage -0.75 -0.75 to 4.5 4.5"))
+    if result.exit_code == 0 {
+      asked.expect_safe(result.stdout, -0.75, 4.5)
+    } else {
+      expect result.exit_code == 1 and result.stdout == ""
+      expect result.stderr.lines()[0].contains(" for transition ")
+      expect result.stderr.lines()[1].strip_prefix("Dancers in trouble: ") is some(names)
+        and "A" <= names < "H"
+    }
+  })
+}
+
+test "a show with time and room to spare always gets safe sheets" (seed: u64) with scenarios {
+  set_time_limit(120s)
+  var rng = random.new(seed)
+  asked = random_show(edit rng, 1.5, 6)
+  with_tool(() => {
+    result = run_command("-", input: asked.file("stage -3 -3 to 7 7"))
+    expect result.exit_code == 0
+    asked.expect_safe(result.stdout, -3.0, 7.0)
   })
 }
