@@ -11,20 +11,26 @@ import ./show { Limits }
 // How many rounds of pushing to try, before allowing more bends.
 const max_rounds = 1000
 
-// A frame for each count from 0, and what's still wrong with them.
-pub data Attempt { frames: List<Frame>, faults: List<Fault> }
+// A frame for each count from 0, and what's still wrong with them. `work` is how many times a
+// dancer's step was tested along the way.
+pub data Attempt { frames: List<Frame>, faults: List<Fault>, work: Int }
 
 // A count on which paths may bend, and where everyone is then.
 type Bend { count: Int, frame: Frame }
 
 pub fn lay_out(limits: Limits, from: Frame, to: Frame, counts: Int) -> Attempt {
   var bends: List<Bend> = [Bend { count: 0, frame: from }, Bend { count: counts, frame: to }]
+  var work = 0
   loop {
     frames = fill_in(bends)
     found = faults.find(limits, frames)
-    if found.is_empty() or bends.size == frames.size { return Attempt { frames, faults: found } }
+    work += counts * from.size
+    if found.is_empty() or bends.size == frames.size {
+      return Attempt { frames, faults: found, work }
+    }
+
     bends = halve_legs(bends, frames)
-    settle(limits, edit bends)
+    settle(limits, edit bends, edit work)
   }
 }
 
@@ -40,7 +46,7 @@ fn halve_legs(bends: [Bend], frames: [Frame]) -> List<Bend> {
 }
 
 // Mends breaches until there are none, or the rounds run out. Mending one may cause others.
-fn settle(limits: Limits, edit bends: [Bend]) {
+fn settle(limits: Limits, edit bends: [Bend], edit work: Int) {
   // Each leg goes by the index of the bend that ends it.
   last = bends.size - 1
   var is_due = List.filled_by(bends.size, end => end > 0)
@@ -51,6 +57,7 @@ fn settle(limits: Limits, edit bends: [Bend]) {
       counts = bends[end].count - bends[end - 1].count
       leg = Leg { counts, is_start_free: end > 1, is_end_free: end < last }
       breaches = faults.breaches(limits, bends[end - 1].frame, bends[end].frame, counts)
+      work += bends[end].frame.size
       for breach in breaches {
         nudge.mend(limits, leg, breach, edit bends[end - 1].frame, edit bends[end].frame)
       }

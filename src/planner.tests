@@ -93,3 +93,20 @@ test "a search at the largest lengths doesn't overflow, whether or not it succee
   expect obstacle(limits, starts, 2, spots) is none
   expect obstacle(limits, "-50000 0, 50000 0", 1, "0 -50000, 0 50000") is :unsolved(_)
 }
+
+// The places of a block that's centered on the origin, with its dancers 1 apart.
+fn block(columns: Int, rows: Int) -> List<Text> {
+  List.filled_by(columns * rows, index => {
+    "{F64(index % columns) - F64(columns - 1) / 2.0} {F64(index / columns) - F64(rows - 1) / 2.0}"
+  })
+}
+
+test "a long transition gets its retries too" {
+  set_time_limit(120s)
+
+  // The first try jams against the edge of the stage.
+  var text = "speed 1\ndistance 1\nformation Wide in 1000 counts\n"
+  for index, place in block(6, 8) { text.add("dancer D{index} at {place}\n") }
+  for place in block(16, 3) { text.add("spot {place}\n") }
+  expect plan_show(show_file.parse(text)).frames.size == 1001
+}

@@ -10,9 +10,9 @@ import ./show { Counts, Limits }
 // If the first way of sharing out the spots has no safe paths, up to this many more are tried.
 const max_retries = 150
 
-// A large transition gets fewer, so that a hopeless one doesn't take hours. Its retries lay out at
-// most this many steps in all, where a step is one dancer's count.
-const max_retried_steps = 30_000
+// Retries also stop once the search has tested this many steps, which takes a few seconds. A clock
+// would make the answer depend on the machine.
+const max_work = 20_000_000
 
 // What's added to the cost of giving a dancer a spot, as that has led to trouble before. Each retry
 // adds less than 5e16, so `max_retries` of them fit in an Int.
@@ -50,13 +50,13 @@ pub fn Transition.solve(self) -> List<Frame> {
 // Returns the first safe attempt, or else the one with the fewest faults. After each failure, the
 // spots of the dancers in trouble cost them more, until it's cheaper for some of them to trade.
 fn Transition.search(self, take first_choices: List<Int>) -> Attempt {
-  var choices = first_choices, latest = @attempt(choices), best = latest
+  var choices = first_choices, latest = @attempt(choices), best = latest, work = latest.work
   var penalties: Penalties = List.filled(@spots.size, List.filled(@spots.size, 0))
 
   // The seed is fixed, so that a file always gives the same sheets.
   var rng = random.new(1)
-  for _ in 0..min(max_retries, max_retried_steps / (@spots.size * @counts)) {
-    if best.faults.is_empty() { break }
+  for _ in 0..max_retries {
+    if best.faults.is_empty() or work > max_work { break }
     for dancer in Set.of(latest.faults.flat_map(fault => fault.breach.dancers())) {
       spot = choices[dancer]
       scale = @limits.distance * @limits.distance + squared_distance(@from[dancer], @spots[spot])
@@ -69,9 +69,11 @@ fn Transition.search(self, take first_choices: List<Int>) -> Attempt {
       panic("penalties put no spot out of reach")
     }
 
+    work += @spots.size * @spots.size
     if next == choices { continue }
     choices = next
     latest = @attempt(choices)
+    work += latest.work
     if latest.faults.size < best.faults.size { best = latest }
   }
 
