@@ -40,6 +40,16 @@ test "trouble in a later transition leaves no sheets at all" with scenarios {
   })
 }
 
+const octet: [u8] = embed "../examples/octet.txt"
+
+test "the example gets eight sheets, and the same ones each time" with scenarios {
+  with_tool(() => {
+    result = run_command("-", input: octet)
+    expect result.exit_code == 0 and result.stdout.count(" start\n") == 8
+    expect run_command("-", input: octet) == result
+  })
+}
+
 fn refusal(message: Str) -> CommandResult {
   CommandResult { exit_code: 2, stderr: "formations: {message}\n" }
 }

@@ -1,0 +1,68 @@
+#!/usr/bin/env python3
+# Runs large shows through the built program, $PROGRAM, and checks their sheets in exact arithmetic.
+# Lengths here are in thousandths.
+import os
+import subprocess
+from collections import defaultdict
+from fractions import Fraction
+from itertools import product
+
+DISTANCE = 1000
+
+
+def block(columns, rows, spacing):
+    return [
+        ((2 * column - columns) * spacing // 2, (2 * row - rows) * spacing // 2)
+        for row, column in product(range(rows), range(columns))
+    ]
+
+
+def nearest_squared(a_from, a_to, b_from, b_to):
+    x, y = a_from[0] - b_from[0], a_from[1] - b_from[1]
+    dx, dy = a_to[0] - b_to[0] - x, a_to[1] - b_to[1] - y
+    closing, drift = -(x * dx + y * dy), dx * dx + dy * dy
+    time = 0 if closing <= 0 else 1 if closing >= drift else Fraction(closing, drift)
+    return (x + dx * time) ** 2 + (y + dy * time) ** 2
+
+
+def check_count(before, after, speed):
+    # Two dancers who start more than a cell apart can't meet within the count.
+    cell = DISTANCE + 2 * speed
+    seen = defaultdict(list)
+    for start, end in zip(before, after):
+        assert (start[0] - end[0]) ** 2 + (start[1] - end[1]) ** 2 <= speed**2, (start, end)
+        column, row = start[0] // cell, start[1] // cell
+        for near in product(range(column - 1, column + 2), range(row - 1, row + 2)):
+            for other in seen[near]:
+                assert nearest_squared(start, end, *other) >= DISTANCE**2, (start, end, other)
+        seen[column, row].append((start, end))
+
+
+def check_show(speed, starts, formations):
+    lines = [f"speed {speed / 1000}", f"distance {DISTANCE / 1000}", "stage -50 -50 to 50 50"]
+    lines += [f"dancer D{n} at {x / 1000} {y / 1000}" for n, (x, y) in enumerate(starts)]
+    for counts, spots in formations:
+        lines.append(f"formation Block in {counts} counts")
+        lines += [f"spot {x / 1000} {y / 1000}" for x, y in spots]
+    sheets = subprocess.check_output([os.environ["PROGRAM"], "-"], input="\n".join(lines), text=True)
+
+    paths = [
+        [tuple(int(cell.replace(".", "")) for cell in row.split()[1:3]) for row in rows[2:]]
+        for rows in map(str.splitlines, sheets.split("\n\n"))
+    ]
+    frames = list(zip(*paths, strict=True))
+    assert list(frames[0]) == starts
+    arrival = 0
+    for counts, spots in formations:
+        arrival += counts
+        assert sorted(frames[arrival]) == sorted(spots)
+    assert len(frames) == arrival + 1
+    for before, after in zip(frames, frames[1:]):
+        check_count(before, after, speed)
+
+
+# A thousand dancers, who end up packed at exactly the least distance.
+check_show(800, block(40, 25, 1500), [(32, block(25, 40, 1200)), (32, block(40, 25, 1000))])
+
+# The longest transition.
+check_show(10, block(4, 3, 1000), [(10_000, block(2, 6, 1000))])
