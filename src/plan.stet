@@ -107,9 +107,7 @@ fn check_formations(show: Show, frames: [Frame]) -> Bool {
   claim result == makes_formations(show, frames)
 
   var arrival = 0
-  for index, formation in show.formations {
-    invariant arrival == show.formations[..index].sum(each => each.counts)
-
+  for formation in show.formations {
     arrival += formation.counts
     frame = frames.get(arrival) else return false
     if not formation.spots.all(spot => frame.count(place => place == spot) == 1) { return false }
