@@ -56,7 +56,7 @@ The exit code is 0 with sheets, 1 with no safe plan, 2 for a mistake in the file
 Dancers get the spots in reach that make the squares of their distances add up to the least, and go
 straight there. If that isn't safe, paths may bend half way, then at the quarters, and so on down to
 every count, while those who come too close are pushed apart. If that fails, the dancers in trouble
-try other spots. A thousand dancers take a few seconds for each transition.
+try other spots. A thousand dancers take a few seconds for each transition, and longer to give up.
 
 "No safe plan **exists**" means that places are too close together or out of reach. "No safe plan
 **was found**" means that the search gave up, and it can miss a plan that's very tight. More counts,
