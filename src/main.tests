@@ -50,6 +50,15 @@ test "the example gets eight sheets, and the same ones each time" with scenarios
   })
 }
 
+test "a ring that nobody can reach names all eight dancers" with scenarios {
+  input = octet.replace("Ring in 8 counts", "Ring in 1 count")
+  with_tool(() => {
+    result = run_command("-", input: input)
+    expect result.exit_code == 1 and result.stdout == ""
+    expect result.stderr.lines()[1] == "Dancers in trouble: Ann, Bo, Cy, Dee, Eli, Fay, Gus and Hal"
+  })
+}
+
 fn refusal(message: Str) -> CommandResult {
   CommandResult { exit_code: 2, stderr: "formations: {message}\n" }
 }

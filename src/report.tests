@@ -41,6 +41,44 @@ test "a spot that's out of everyone's reach" {
     """
 }
 
+test "every dancer who can reach no spot is named" {
+  expect message("-9 0, 0 0, 9 0", [(2, "-4 0, 0 1, 4 0")]) == """
+    No safe plan exists for transition 1, from the start to F1.
+    Dancers in trouble: A and C
+      A from (-9, 0) can reach no spot in 2 counts.
+      The nearest miss is A from (-9, 0), who needs 5 counts to reach spot 1 (-4, 0).
+      C from (9, 0) can reach no spot in 2 counts.
+      The nearest miss is C from (9, 0), who needs 5 counts to reach spot 3 (4, 0).
+    """
+}
+
+test "so is every such dancer in a later transition" {
+  lines = message("0 0, 1 0", [(1, "0 1, 1 1"), (2, "9 1, 10 1")]).lines()
+  expect lines[0] == "No safe plan exists for transition 2, from F1 to F2."
+  expect lines[1] == "Dancers in trouble: A and B"
+}
+
+test "both wings are reported if each is short of a spot" {
+  starts = "0 0, 2 0, 9 0, 30 0, 32 0, 39 0"
+  expect message(starts, [(1, "1 0, 8 0, 10 0, 31 0, 38 0, 40 0")]) == """
+    No safe plan exists for transition 1, from the start to F1.
+    Dancers in trouble: A, B, D and E
+      A from (0, 0) and B from (2, 0) can reach only spot 1 (1, 0) in 1 count.
+      The nearest miss is B from (2, 0), who needs 6 counts to reach spot 2 (8, 0).
+      D from (30, 0) and E from (32, 0) can reach only spot 4 (31, 0) in 1 count.
+      The nearest miss is E from (32, 0), who needs 6 counts to reach spot 5 (38, 0).
+    """
+}
+
+test "a long list of shortages is cut short, but names everyone" {
+  starts = List.filled_by(12, x => "{x} 0").join(", ")
+  spots = List.filled_by(12, x => "{x} 5").join(", ")
+  lines = message(starts, [(4, spots)]).lines()
+  expect lines[1] == "Dancers in trouble: A, B, C, D, E, F, G, H, I, J, K and L"
+  expect lines.size == 13
+  expect lines[12] == "  And 14 more."
+}
+
 test "a later transition is named, and counted as the sheets would be" {
   formations: List<(Int, Str)> = [(4, "9 0, -0.5 0, 0.5 0"), (1, "9 0, 0 -0.5, 0 0.5")]
   expect message("9 2, -0.5 2, 0.5 2", formations) == """
