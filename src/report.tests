@@ -1,11 +1,4 @@
-import ./helpers { show_text }
-import ./show_file
-
-fn message(starts: Str, formations: [(Int, Str)]) -> Text {
-  asked = show_file.parse(show_text("speed 1, distance 1", starts, formations))
-  _ = planner.plan_show(asked) catch trouble { return trouble_text(asked, trouble) }
-  "no trouble"
-}
+import ./helpers { message }
 
 test "dancers who start too close" {
   expect message("0 0, 5 0, 5.5 0", [(9, "0 0, 2 0, 4 0")]) == """
