@@ -10,12 +10,7 @@ type Pairing { row_prices: List<i128>, column_prices: List<i128>, owners: List<I
 
 // Returns each row's column. A cost is none if that pair is forbidden.
 pub fn cheapest(size: Size, cost: fn(Int, Int) -> Int?) -> List<Int> {
-  var pairing = Pairing {
-    row_prices: List.filled(size, i128(0)),
-    column_prices: List.filled(size, i128(0)),
-    owners: List.filled(size, none),
-  }
-
+  var pairing = Pairing(size)
   for row in 0..size { pairing.add_row(row, cost) }
 
   var columns = List.filled(size, 0)
@@ -23,9 +18,29 @@ pub fn cheapest(size: Size, cost: fn(Int, Int) -> Int?) -> List<Int> {
   columns
 }
 
+// Pairs as many of `rows` as it can, in order. Returns a shortage for each row that's left over,
+// made of it and the earlier rows that could make room for it. Shortages may share those.
+pub fn shortages(size: Size, rows: [Int], cost: fn(Int, Int) -> Int?) -> List<Shortage> {
+  var pairing = Pairing(size), found = List<Shortage>()
+  for row in rows {
+    pairing.add_row(row, cost) catch shortage { found.push(shortage) }
+  }
+
+  found
+}
+
+fn Pairing.new(size: Size) -> Pairing {
+  Pairing {
+    row_prices: List.filled(size, i128(0)),
+    column_prices: List.filled(size, i128(0)),
+    owners: List.filled(size, none),
+  }
+}
+
 fn Pairing.owner(self, column: Int) -> Int { @owners[column] else panic("the column is taken") }
 
-// Finds the cheapest chain of rows that each move over, by Dijkstra's search, to make room.
+// Finds the cheapest chain of rows that each move over, by Dijkstra's search, to make room. If
+// there's none, it fails and changes nothing.
 fn Pairing.add_row(edit self, new_row: Int, cost: fn(Int, Int) -> Int?) {
   size = @owners.size
   unreached = i128.max_value()
