@@ -7,6 +7,9 @@
   slip of the pen, and refused.
 - The spec gives no ranges. Exact arithmetic and a row for every count need some, so a length is at
   most 100,000 with three decimal places, and a transition is at most 10,000 counts.
+- If naming a far spot's nearest dancer still leaves others short of a spot, who else is in trouble?
+  Any one of those others would do, but none is more to blame. So all of them are named, which can
+  be the whole company, as when two far spots have the same nearest dancer.
 
 ## What must always hold
 1. Nobody is asked to move faster than the top speed.
@@ -17,6 +20,9 @@
 5. The sheets show exactly the plan that was checked, with a place for every count.
 6. Without a safe plan for the whole show, no sheet is printed, and the message names the
    transition and the dancers in trouble.
+7. When spots are out of reach, everyone whom the refusal doesn't name could have a spot of their
+   own in reach.
+8. Every line of a refusal is true.
 
 ## Other rules
 - Exactly the top speed, exactly the least distance and the very edge of the stage are all allowed.
@@ -27,7 +33,14 @@
 - A dancer who's already on a spot may be asked to step aside, or to take another.
 - Only the first transition in trouble is reported, as nobody's place is known after it. Starting
   places that are too close count as trouble in transition 1.
-- A refusal names every dancer in trouble, but gives at most ten lines of detail.
+- A refusal gives one kind of trouble. Starting places that are too close come before spots that
+  are out of reach, and those come before spots that are too close.
+- A refusal names every dancer in trouble, once each and in the file's order. It gives at most ten
+  lines of detail, and then says how many more lines there are.
+- Separate shortages of spots are all reported, each as it would be if it were the only one, in the
+  order of their first dancers. A dancer who can reach no spot is a shortage of their own.
+- A shortage is told as dancers who can reach too few spots, or as spots that too few dancers can
+  reach if that's the smaller group. So a far spot names just its nearest dancer, if that's enough.
 - A show needs a dancer and a formation, and a speed and a distance above 0.
 - Dancers' names have to differ by more than case, but formations' names may repeat. No name can
   have a control character or a `#`, which begins a comment.

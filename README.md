@@ -48,6 +48,9 @@ be far enough apart on both counts, but not between them:
     Dancers in trouble: Ann and Mary Jo
       In the best try, Ann from (-0.5, 0) and Mary Jo from (0.5, 0) come too close between counts 0 and 1.
 
+If spots are out of reach, the refusal tells of each shortage and its nearest miss. Everyone whom it
+doesn't name could have a spot of their own in reach.
+
 The exit code is 0 with sheets, 1 with no safe plan, 2 for a mistake in the file or the command, and
 3 if the sheets couldn't be written.
 
@@ -78,4 +81,6 @@ It's also proved that no sheet is printed until the whole show has been planned.
 
 **Only tested:** reading the file, that the sheets show the plan's numbers, that the search finds a
 plan, and what a refusal says, including that no plan exists. The tests read the printed sheets back
-and judge them with code of their own, for random shows and for one of a thousand dancers.
+and judge them with code of their own, for random shows and for one of a thousand dancers. They
+read random refusals for spots out of reach too, and check that each line is true, that nobody is
+left out, and that two wings are reported just as each is alone.

@@ -1,5 +1,6 @@
 import ./faults { Fault }
 import ./helpers { show_text }
+import ./shortages { Kind, Miss, Shortage }
 import ./show { point_text }
 import ./show_file
 
@@ -14,6 +15,10 @@ fn path(found: Plan, dancer: Int) -> Text {
 fn obstacle(limits: Str, starts: Str, counts: Int, spots: Str) -> Obstacle? {
   _ = planned(limits, starts, [(counts, spots)]) catch Trouble(trouble) { return trouble.obstacle }
   none
+}
+
+fn shortage(kind: Kind, dancers: [Int], spots: [Int], dancer: Int, spot: Int) -> Obstacle {
+  :out_of_reach([Shortage { kind, dancers, spots, miss: Miss { dancer, spot } }])
 }
 
 const plain = "speed 1, distance 1"
@@ -42,14 +47,16 @@ test "the least walking gives way to the speed limit" {
 
 test "exactly the top speed is allowed, and no more" {
   expect obstacle(plain, "0 0", 5, "3 4") is none
-  expect obstacle(plain, "0 0", 5, "3 4.001") == :too_few_spots([0], [])
+  expect obstacle(plain, "0 0", 5, "3 4.001") == shortage(:too_few_spots, [0], [], 0, 0)
 }
 
 test "says what rules a transition out" {
   expect obstacle(plain, "0 0, 5 0, 5.999 0", 9, "0 0, 2 0, 4 0") == :crowded_start([(1, 2)])
   expect obstacle(plain, "0 0, 2 0", 9, "1.5 0, 1 0") == :crowded_spots([(0, 1)], [1, 0])
-  expect obstacle(plain, "0 0, 2 0, 9 0", 1, "1 0, 8 0, 10 0") == :too_few_spots([0, 1], [0])
-  expect obstacle(plain, "0 0, 1 0, 2 0", 3, "0 1, 1 1, 9 9") == :too_few_dancers([], [2])
+  expect obstacle(plain, "0 0, 2 0, 9 0", 1, "1 0, 8 0, 10 0")
+    == shortage(:too_few_spots, [0, 1], [0], 1, 1)
+  expect obstacle(plain, "0 0, 1 0, 2 0", 3, "0 1, 1 1, 9 9")
+    == shortage(:too_few_dancers, [], [2], 2, 2)
 }
 
 test "a pass that's only too close between the counts is refused" {

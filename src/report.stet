@@ -1,7 +1,8 @@
 // Tells the choreographer why there's no plan.
 import ./faults { Fault }
-import ./geometry { squared_distance }
+import ./geometry
 import ./planner { Trouble }
+import ./shortages { Miss, Shortage }
 import ./show { Show, length_text, point_text }
 import ./transition { Obstacle, Transition }
 
@@ -50,14 +51,9 @@ fn Scene.explain(self, obstacle: Obstacle) -> Explanation {
         "{@name(a)} on {@spot(choices[a])} and {@name(b)} on {@spot(choices[b])} would be {gap}."
       }),
     }
-    :too_few_spots(dancers, spots) => {
-      reached = if spots.is_empty() { "no spot" } else { "only {@all_spots(spots)}" }
-      finding = "{@all_placed(dancers)} can reach {reached}"
-      @explain_shortage(finding, dancers, dancers, @all_but(spots))
-    }
-    :too_few_dancers(dancers, spots) => {
-      who = if dancers.is_empty() { "Nobody" } else { "Only {@all_placed(dancers)}" }
-      @explain_shortage("{who} can reach {@all_spots(spots)}", dancers, @all_but(dancers), spots)
+    :out_of_reach(found) => Explanation {
+      dancers: found.flat_map(shortage => shortage.in_trouble()),
+      details: found.flat_map(shortage => [@shortage_text(shortage), @miss_text(shortage.miss)]),
     }
     :unsolved(found) => Explanation {
       dancers: found.flat_map(fault => fault.breach.dancers()),
@@ -66,28 +62,26 @@ fn Scene.explain(self, obstacle: Obstacle) -> Explanation {
   }
 }
 
-// To end the shortage, one of `helpers` has to go to one of `spots`, so this adds the nearest.
-fn Scene.explain_shortage(
-  self,
-  finding: Str,
-  dancers: [Int],
-  helpers: [Int],
-  spots: [Int],
-) -> Explanation {
-  (helper, spot) = helpers
-      .flat_map(dancer => spots.map(spot => (dancer, spot)))
-      .min_by(
-        ((dancer, spot)) => squared_distance(@transition.from[dancer], @transition.spots[spot])
-      )
-    else panic("a shortage leaves somebody out of reach of some spot")
-  needed = @transition.limits.counts_to_reach(@transition.from[helper], @transition.spots[spot])
-  Explanation {
-    dancers: dancers + [helper],
-    details: [
-      "{finding} in {counts_text(@transition.counts)}.",
-      "The nearest miss is {@placed(helper)}, who needs {counts_text(needed)} to reach {@spot(spot)}.",
-    ],
+fn Scene.shortage_text(self, shortage: Shortage) -> Text {
+  Shortage { kind, dancers, spots, .. } = shortage
+  finding = match kind {
+    :too_few_spots => {
+      reached = if spots.is_empty() { "no spot" } else { "only {@all_spots(spots)}" }
+      "{@all_placed(dancers)} can reach {reached}"
+    }
+    :too_few_dancers => {
+      who = if dancers.is_empty() { "Nobody" } else { "Only {@all_placed(dancers)}" }
+      "{who} can reach {@all_spots(spots)}"
+    }
   }
+
+  "{finding} in {counts_text(@transition.counts)}."
+}
+
+fn Scene.miss_text(self, miss: Miss) -> Text {
+  Miss { dancer, spot } = miss
+  needed = @transition.limits.counts_to_reach(@transition.from[dancer], @transition.spots[spot])
+  "The nearest miss is {@placed(dancer)}, who needs {counts_text(needed)} to reach {@spot(spot)}."
 }
 
 fn Scene.fault_text(self, fault: Fault) -> Text {
@@ -114,11 +108,6 @@ fn Scene.all_placed(self, dancers: [Int]) -> Text {
 }
 
 fn Scene.all_spots(self, spots: [Int]) -> Text { listing(spots.map(spot => @spot(spot))) }
-
-// This serves for dancers and for spots, as there are as many of each.
-fn Scene.all_but(self, left_out: [Int]) -> List<Int> {
-  List.filled_by(@show.dancers.size, index => index).filter(index => not left_out.has(index))
-}
 
 fn Scene.gap(self, distance: Int) -> Text {
   "{length_text(distance)} apart, and the least distance is {length_text(@show.limits.distance)}"

@@ -63,6 +63,48 @@ test "both wings are reported if each is short of a spot" {
     """
 }
 
+fn in_trouble(starts: Str, counts: Int, spots: Str) -> Text {
+  message(starts, [(counts, spots)]).lines()[1].trim_prefix("Dancers in trouble: ")
+}
+
+test "far spots name just their nearest dancers, where that's enough" {
+  expect in_trouble("0 0, 1 0, 2 0, 3 0, 4 0", 5, "-9 0, 1 1, 2 1, 3 1, 15 0") == "A and E"
+
+  // B is nearer to spot 1 than A is, but that spot is only spare because A is stranded.
+  expect in_trouble("-9 0, 0 0, 1 0, 2 0", 3, "-4 0, 0 1, 1 1, 2 4.001") == "A and D"
+
+  // A and C are as near to spot 3, but naming A would leave B and C with one spot.
+  expect in_trouble("10 0, 0 0, 2 0", 1, "1 0, 10 1, 6 0") == "C"
+}
+
+test "if a far spot's nearest dancer isn't enough, those who are still short are named too" {
+  expect message("0 0, 2 0, 9 0", [(1, "1 0, 9 1, 14 0")]) == """
+    No safe plan exists for transition 1, from the start to F1.
+    Dancers in trouble: A, B and C
+      A from (0, 0) and B from (2, 0) can reach only spot 1 (1, 0) in 1 count.
+      The nearest miss is B from (2, 0), who needs 8 counts to reach spot 2 (9, 1).
+      Nobody can reach spot 3 (14, 0) in 1 count.
+      The nearest miss is C from (9, 0), who needs 5 counts to reach spot 3 (14, 0).
+    """
+
+  // A is the nearest to both far spots.
+  expect in_trouble("0 0, 1 0, 2 0", 5, "-9 0, -9 2, 1 1") == "A, B and C"
+}
+
+test "of three dancers with one spot between them, naming two is enough" {
+  expect message("0 0, 1 1, 2 0, 9 0", [(1, "1 0, 8 0, 10 0, 20 0")]) == """
+    No safe plan exists for transition 1, from the start to F1.
+    Dancers in trouble: A and B
+      A from (0, 0) and B from (1, 1) can reach only spot 1 (1, 0) in 1 count.
+      The nearest miss is B from (1, 1), who needs 8 counts to reach spot 2 (8, 0).
+    """
+}
+
+test "crowded starts come before reach, and reach before crowded spots" {
+  expect in_trouble("0 0, 0.5 0, 9 0", 1, "0 1, 1 0, 20 0") == "A and B"
+  expect in_trouble("0 0, 1 0, 9 0", 1, "0.5 0, 1 0, 20 0") == "C"
+}
+
 test "a long list of shortages is cut short, but names everyone" {
   starts = List.filled_by(12, x => "{x} 0").join(", ")
   spots = List.filled_by(12, x => "{x} 5").join(", ")

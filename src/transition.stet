@@ -5,6 +5,7 @@ import ./geometry { Point, squared_distance }
 import ./matching
 import ./paths { Attempt }
 import ./plan { Frame }
+import ./shortages { Shortage }
 import ./show { Counts, Limits }
 
 // If the first way of sharing out the spots has no safe paths, up to this many more are tried.
@@ -26,10 +27,7 @@ pub type Obstacle =
   | crowded_start(pairs: List<(Int, Int)>)
   // The pairs are of dancers, and `choices` has each dancer's spot.
   | crowded_spots(pairs: List<(Int, Int)>, choices: List<Int>)
-  // These dancers can reach only these spots, which are too few.
-  | too_few_spots(dancers: List<Int>, spots: List<Int>)
-  // These spots can be reached only by these dancers, who are too few.
-  | too_few_dancers(dancers: List<Int>, spots: List<Int>)
+  | out_of_reach(found: List<Shortage>)
   // The search gave up, and its best try had these faults.
   | unsolved(faults: List<Fault>)
 
@@ -94,26 +92,13 @@ fn Transition.crowded_pairs(self, frame: [Point]) -> List<(Int, Int)> {
 // Squares share the walking out, and they leave no two dancers heading against each other, unless
 // trading spots would put one out of reach.
 fn Transition.nearest_spots(self) -> List<Int> {
-  matching.cheapest(@spots.size, (dancer, spot) => @cost(dancer, spot)) catch shortage {
-    fail @simplest_shortage(shortage)
+  matching.cheapest(@spots.size, (dancer, spot) => @cost(dancer, spot)) catch _ {
+    fail Obstacle.out_of_reach(shortages.find(self))
   }
 }
 
-fn Transition.cost(self, dancer: Int, spot: Int) -> Int? {
+// Returns none if the spot is out of reach.
+pub fn Transition.cost(self, dancer: Int, spot: Int) -> Int? {
   if not @limits.can_reach(@from[dancer], @spots[spot], @counts) { return none }
   squared_distance(@from[dancer], @spots[spot])
-}
-
-// One spot that's too far away leaves the whole company a spot short, which names everybody. So
-// this looks from the spots' side too, and takes the smaller group.
-fn Transition.simplest_shortage(self, of_spots: matching.Shortage) -> Obstacle {
-  _ = matching.cheapest(@spots.size, (spot, dancer) => @cost(dancer, spot)) catch of_dancers {
-    if of_dancers.rows.size < of_spots.rows.size {
-      return :too_few_dancers(of_dancers.columns, of_dancers.rows)
-    }
-
-    return :too_few_spots(of_spots.rows, of_spots.columns)
-  }
-
-  panic("a pairing of spots with dancers is also one of dancers with spots")
 }
