@@ -1,6 +1,6 @@
 #!/usr/bin/env python3
-# Runs large shows through the built program, $PROGRAM, and checks their sheets in exact arithmetic.
-# Lengths here are in thousandths.
+# Runs large shows through the built program, $PROGRAM, and checks their sheets in exact arithmetic,
+# or the names in their refusals. Lengths here are in thousandths.
 import os
 import subprocess
 from collections import defaultdict
@@ -38,13 +38,26 @@ def check_count(before, after, speed):
         seen[column, row].append((start, end))
 
 
-def check_show(speed, starts, formations):
+def show_text(speed, starts, formations):
     lines = [f"speed {speed / 1000}", f"distance {DISTANCE / 1000}", "stage -50 -50 to 50 50"]
     lines += [f"dancer D{n} at {x / 1000} {y / 1000}" for n, (x, y) in enumerate(starts)]
     for counts, spots in formations:
         lines.append(f"formation Block in {counts} counts")
         lines += [f"spot {x / 1000} {y / 1000}" for x, y in spots]
-    sheets = subprocess.check_output([os.environ["PROGRAM"], "-"], input="\n".join(lines), text=True)
+    return "\n".join(lines)
+
+
+def check_refusal(speed, starts, formations, in_trouble):
+    text = show_text(speed, starts, formations)
+    run = subprocess.run([os.environ["PROGRAM"], "-"], input=text, text=True, capture_output=True)
+    assert (run.returncode, run.stdout) == (1, "")
+    *others, last = [f"D{n}" for n in in_trouble]
+    assert run.stderr.splitlines()[1] == f"Dancers in trouble: {', '.join(others)} and {last}"
+
+
+def check_show(speed, starts, formations):
+    text = show_text(speed, starts, formations)
+    sheets = subprocess.check_output([os.environ["PROGRAM"], "-"], input=text, text=True)
 
     paths = [
         [tuple(int(cell.replace(".", "")) for cell in row.split()[1:3]) for row in rows[2:]]
@@ -66,3 +79,9 @@ check_show(800, block(40, 25, 1500), [(32, block(25, 40, 1200)), (32, block(40, 
 
 # The longest transition.
 check_show(10, block(4, 3, 1000), [(10_000, block(2, 6, 1000))])
+
+# A thousand dancers are all named if none can reach a spot, but two far spots name just two.
+company = block(40, 25, 1000)
+check_refusal(800, company, [(4, [(x, y + 30_000) for x, y in company])], range(1000))
+far_corners = [(-50_000, -50_000), *company[1:-1], (50_000, 50_000)]
+check_refusal(800, company, [(32, far_corners)], [0, 999])
