@@ -28,6 +28,8 @@ pub fn Shortage.in_trouble(self) -> List<Int> { @dancers + [@miss.dancer] }
 pub fn find(transition: Transition) -> List<Shortage> {
   var found = List<Shortage>()
   for (crowd, vacancies) in both_sides(transition) {
+    // The first crowd is weighed against the first vacancy, and a tie goes to the dancers. Later
+    // vacancies have no say, as naming the crowd may settle them all.
     if vacancies[0].rows.size >= crowd.rows.size {
       found.push(of_crowd(transition, crowd))
     } else {
