@@ -2,6 +2,7 @@
 import random
 import server/scenarios { CommandResult, run_command, start_command }
 import ./helpers { show_text }
+import ./judge { Asked, Place }
 
 fn solo() -> Text { show_text("speed 1, distance 1", "0 0", [(2, "1 0")]) }
 
@@ -82,99 +83,31 @@ test "sheets that can't be written exit with 3" with scenarios {
   })
 }
 
-// Random shows, judged by their sheets alone. Nothing below calls the program's own code.
+// Random shows, judged by their sheets alone. Lengths are in thousandths.
 
-type Place = (F64, F64)
-
-// The least distance is 1. `formations` has the counts and spots of each.
-type RandomShow { speed: F64, starts: List<Place>, formations: List<(Int, List<Place>)> }
-
-// Picks places from a 4 by 4 grid. At a spacing of 1, neighbors are as close as they may be.
+// Picks places from a 4 by 4 grid. At a spacing of 1000, neighbors are as close as they may be.
 fn random_places(edit rng: random.Rng, dancers: Size) -> List<Place> {
-  spacing = 1.0 + 0.125 * F64(rng.below(3))
-  shift = 0.25 * F64(rng.below(4))
+  spacing = 1000 + 125 * rng.below(3)
+  shift = 250 * rng.below(4)
   cells = rng.sample(List.filled_by(16, cell => cell), dancers)
-  cells.map(cell => (F64(cell % 4) * spacing - shift, F64(cell / 4) * spacing + shift))
+  cells.map(cell => (cell % 4 * spacing - shift, cell / 4 * spacing + shift))
 }
 
-fn random_show(edit rng: random.Rng, speed: F64, least_counts: Int) -> RandomShow {
+fn random_show(edit rng: random.Rng, speed: Int, least_counts: Int, low: Int, high: Int) -> Asked {
   dancers = rng.between(1, 7)
   starts = random_places(edit rng, dancers)
   formations = List.filled_by(rng.between(1, 3), _ => {
     (least_counts + rng.below(5), random_places(edit rng, dancers))
   })
 
-  RandomShow { speed, starts, formations }
+  Asked { speed, distance: 1000, low, high, starts, formations }
 }
 
-fn places_text(places: [Place]) -> Text { places.map(((x, y)) => "{x} {y}").join(", ") }
-
-fn RandomShow.file(self, stage: Str) -> Text {
-  formations = @formations.map(((counts, spots)) => (counts, places_text(spots)))
-  show_text(
-    "speed {@speed}, distance 1, {stage}",
-    places_text(@starts),
-    formations.map(((counts, spots)) => (counts, spots[..])),
-  )
-}
-
-fn read_path(sheet: Str) -> List<Place> {
-  var path = List<Place>()
-  for count, row in sheet.lines()[2..] {
-    cells = row.words().list()
-    expect cells[0] == "{count}"
-    path.push((cells[1].to_float() else panic("x"), cells[2].to_float() else panic("y")))
-  }
-
-  path
-}
-
-fn gap(a: Place, b: Place) -> F64 { ((a.0 - b.0).powi(2) + (a.1 - b.1).powi(2)).sqrt() }
-
-fn place_at(path: [Place], count: Int, part: F64) -> Place {
-  (from, to) = (path[count - 1], path[count])
-  (from.0 + (to.0 - from.0) * part, from.1 + (to.1 - from.1) * part)
-}
-
-// This only covers the floats' own error, and is far below the thousandth that a sheet shows.
-const float_error = 1e-9
-
-// Expects the sheets to keep every rule, on a stage from `low` to `high` in both directions.
-fn RandomShow.expect_safe(self, stdout: Str, low: F64, high: F64) {
-  paths = stdout.split_text("\n\n").list().map(read_path)
-  expect paths.map(path => path[0]) == @starts
-
-  var total = 0
-  for (counts, spots) in @formations {
-    total += counts
-    for spot in spots { expect paths.count(path => path[total] == spot) == 1 }
-  }
-
-  for dancer, path in paths {
-    expect path.size == total + 1
-    expect path.all(((x, y)) => low <= x <= high and low <= y <= high)
-    for count in 1..=total {
-      expect gap(path[count - 1], path[count]) <= @speed + float_error
-      for other in paths[..dancer] {
-        for sample in 0..=32 {
-          part = F64(sample) / 32.0
-          expect gap(place_at(path, count, part), place_at(other, count, part)) >= 1.0 - float_error
-        }
-      }
-    }
-  }
-}
-
-test "a hurried show gets safe sheets, or none and the names of those in trouble" (seed: u64)
-    with scenarios {
-  set_time_limit(120s)
-  var rng = random.new(seed)
-  speed = 0.25 * F64(rng.between(3, 12))
-  asked = random_show(edit rng, speed, 1)
+fn expect_safe_or_refused(asked: Asked) {
   with_tool(() => {
-    result = run_command("-", input: asked.file("stage -0.75 -0.75 to 4.5 4.5"))
+    result = run_command("-", input: asked.file())
     if result.exit_code == 0 {
-      asked.expect_safe(result.stdout, -0.75, 4.5)
+      expect asked.check_sheets(result.stdout) succeeds
     } else {
       expect result.exit_code == 1 and result.stdout == ""
       expect result.stderr.lines()[0].contains(" for transition ")
@@ -184,13 +117,42 @@ test "a hurried show gets safe sheets, or none and the names of those in trouble
   })
 }
 
+test "a hurried show gets safe sheets, or none and the names of those in trouble" (seed: u64)
+    with scenarios {
+  set_time_limit(120s)
+  var rng = random.new(seed)
+  speed = 250 * rng.between(3, 12)
+  expect_safe_or_refused(random_show(edit rng, speed, 1, -750, 4500))
+}
+
 test "a show with time and room to spare always gets safe sheets" (seed: u64) with scenarios {
   set_time_limit(120s)
   var rng = random.new(seed)
-  asked = random_show(edit rng, 1.5, 6)
+  asked = random_show(edit rng, 1500, 6, -3000, 7000)
   with_tool(() => {
-    result = run_command("-", input: asked.file("stage -3 -3 to 7 7"))
+    result = run_command("-", input: asked.file())
     expect result.exit_code == 0
-    asked.expect_safe(result.stdout, -3.0, 7.0)
+    expect asked.check_sheets(result.stdout) succeeds
+  })
+}
+
+// On the smallest stage rounding decides everything, and on the largest, overflow might. Places
+// fall anywhere, so some are too close.
+test "a show of any scale gets safe sheets, or is refused" (seed: u64) with scenarios {
+  set_time_limit(120s)
+  var rng = random.new(seed)
+  edge = [6, 50, 7919, 100_000_000][rng.below(4)]
+  dancers = rng.between(1, 4)
+  frames = List.filled_by(rng.between(2, 3), _ => {
+    List.filled_by(dancers, _ => (rng.between(-edge, edge), rng.between(-edge, edge)))
+  })
+
+  expect_safe_or_refused(Asked {
+    speed: rng.between(edge / 3, edge),
+    distance: rng.between(1, edge),
+    low: -edge,
+    high: edge,
+    starts: frames[0],
+    formations: frames[1..].map(spots => (rng.between(1, 6), spots)),
   })
 }

@@ -70,6 +70,7 @@ def check_show(speed, starts, formations):
         arrival += counts
         assert sorted(frames[arrival]) == sorted(spots)
     assert len(frames) == arrival + 1
+    assert all(abs(x) <= 50_000 and abs(y) <= 50_000 for frame in frames for x, y in frame)
     for before, after in zip(frames, frames[1:]):
         check_count(before, after, speed)
 
