@@ -17,7 +17,7 @@ pub data Asked {
 
 pub type Flaw = misprinted | wrong_start | missed_spot | off_stage | too_fast | too_close
 
-fn written(length: Int) -> Text {
+pub fn written(length: Int) -> Text {
   sign = if length < 0 { "-" } else { "" }
   "{sign}{length.abs() / 1000}.{(length.abs() % 1000).zero_pad(3)}"
 }
@@ -26,7 +26,7 @@ fn places_text(places: [Place]) -> Text {
   places.map(((x, y)) => "{written(x)} {written(y)}").join(", ")
 }
 
-fn letter(dancer: Int) -> Text { "{Char(u8('A' + dancer))}" }
+pub fn letter(dancer: Int) -> Text { "{Char(u8('A' + dancer))}" }
 
 pub fn Asked.file(self) -> Text {
   (low, high) = (written(@low), written(@high))
@@ -39,7 +39,7 @@ pub fn Asked.file(self) -> Text {
   )
 }
 
-fn squared_gap(a: Place, b: Place) -> Int { (a.0 - b.0).pow(2) + (a.1 - b.1).pow(2) }
+pub fn squared_gap(a: Place, b: Place) -> Int { (a.0 - b.0).pow(2) + (a.1 - b.1).pow(2) }
 
 // The program looks at a quadratic in time. This drops a perpendicular instead, from one dancer to
 // the other's path as the first sees it.

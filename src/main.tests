@@ -3,6 +3,7 @@ import random
 import server/scenarios { CommandResult, run_command, start_command }
 import ./helpers { show_text }
 import ./judge { Asked, Place }
+import ./refusal_judge { expect_true_refusal }
 
 fn solo() -> Text { show_text("speed 1, distance 1", "0 0", [(2, "1 0")]) }
 
@@ -83,7 +84,7 @@ test "sheets that can't be written exit with 3" with scenarios {
   })
 }
 
-// Random shows, judged by their sheets alone. Lengths are in thousandths.
+// Random shows, judged by what's printed alone. Lengths are in thousandths.
 
 // Picks places from a 4 by 4 grid. At a spacing of 1000, neighbors are as close as they may be.
 fn random_places(edit rng: random.Rng, dancers: Size) -> List<Place> {
@@ -110,9 +111,7 @@ fn expect_safe_or_refused(asked: Asked) {
       expect asked.check_sheets(result.stdout) succeeds
     } else {
       expect result.exit_code == 1 and result.stdout == ""
-      expect result.stderr.lines()[0].contains(" for transition ")
-      expect result.stderr.lines()[1].strip_prefix("Dancers in trouble: ") is some(names)
-        and "A" <= names < "H"
+      expect_true_refusal(asked, result.stderr)
     }
   })
 }
