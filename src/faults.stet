@@ -1,8 +1,10 @@
 // Finds who breaks a limit, for the search to mend and for messages to name. This has to be quick,
-// so it skips pairs that are far apart. `Plan.check` has the last word, and skips none.
-import ./geometry { Length, Point, Step, keep_apart }
-import ./plan { Frame, step_of }
+// so it skips pairs that are far apart. It's proved to find just what `Plan.check` would refuse.
+import ./geometry { Length, Point, Step, are_always_apart, is_no_longer_than, keep_apart }
+import ./plan { Frame, is_safe_count, step_at, step_of }
 import ./show { Limits }
+
+part proofs/faults
 
 // The dancers of a pair are in the show's order.
 pub type Breach = too_fast(Int) | too_close(Int, Int)
@@ -17,11 +19,50 @@ pub fn Breach.dancers(self) -> List<Int> {
   }
 }
 
+pub spec fn come_too_close(least: Int, before: [Point], after: [Point], a: Int, b: Int) -> Bool {
+  0 <= a < b < before.size
+    and before.size == after.size
+    and not are_always_apart(step_at(before, after, a), step_at(before, after, b), least)
+}
+
+// Whether the breach happens if everyone goes straight from `before` to `after` in so many counts.
+pub spec fn happens(
+  breach: Breach,
+  limits: Limits,
+  before: [Point],
+  after: [Point],
+  counts: Int,
+) -> Bool {
+  match breach {
+    :too_fast(dancer) => 0 <= dancer < before.size
+      and before.size == after.size
+      and not is_no_longer_than(step_at(before, after, dancer), limits.speed * counts)
+    :too_close(a, b) => come_too_close(limits.distance, before, after, a, b)
+  }
+}
+
+pub spec fn is_fault_of(fault: Fault, limits: Limits, frames: [Frame]) -> Bool {
+  1 <= fault.count < frames.size
+    and happens(fault.breach, limits, frames[fault.count - 1], frames[fault.count], 1)
+}
+
 // Returns each breach once, with the count on which it first happens.
 pub fn find(limits: Limits, frames: [Frame]) -> List<Fault> {
+  require every frame in frames { frame.size == frames[0].size }
+  claim result.is_empty()
+    == every count in 1..frames.size { is_safe_count(limits, frames[count - 1], frames[count]) }
+  claim every fault in result { is_fault_of(fault, limits, frames) }
+
   var faults = List<Fault>(), seen = Set<Breach>()
   for count in 1..frames.size {
-    for breach in breaches(limits, frames[count - 1], frames[count], 1) {
+    invariant faults.is_empty() == seen.is_empty()
+    invariant every fault in faults { is_fault_of(fault, limits, frames) }
+
+    spec was_safe = faults.is_empty()
+    for index, breach in breaches(limits, frames[count - 1], frames[count], 1) {
+      invariant faults.is_empty() == (was_safe and index == 0)
+      invariant faults.is_empty() == seen.is_empty()
+
       if seen.add(breach) { faults.push(Fault { count, breach }) }
     }
   }
@@ -31,12 +72,35 @@ pub fn find(limits: Limits, frames: [Frame]) -> List<Fault> {
 
 // Returns the breaches if everyone goes straight from `before` to `after` in so many counts.
 pub fn breaches(limits: Limits, before: [Point], after: [Point], counts: Int) -> List<Breach> {
+  require before.size == after.size
+  claim every breach in result { happens(breach, limits, before, after, counts) }
+  claim if counts == 1 { result.is_empty() == is_safe_count(limits, before, after) }
+
   var found = List<Breach>()
   for dancer in 0..before.size {
+    invariant found.is_empty() == every done in 0..dancer {
+      is_no_longer_than(step_at(before, after, done), limits.speed * counts)
+    }
+
     if not limits.can_reach(before[dancer], after[dancer], counts) { found.push(:too_fast(dancer)) }
   }
 
-  for (a, b) in close_pairs(limits.distance, before, after) { found.push(:too_close(a, b)) }
+  pairs = close_pairs(limits.distance, before, after)
+  for (a, b) in pairs { found.push(:too_close(a, b)) }
+
+  prove pairs.is_empty() == every b in 0..before.size {
+    every a in 0..b { not come_too_close(limits.distance, before, after, a, b) }
+  }
+
+  prove every b in 0..before.size {
+    every a in 0..b {
+      come_too_close(limits.distance, before, after, a, b)
+        != are_always_apart(step_at(before, after, b), step_at(before, after, a), limits.distance)
+    }
+  } by {
+    geometry.apart_either_way(step_at(before, after, a), step_at(before, after, b), limits.distance)
+  }
+
   found
 }
 
@@ -55,22 +119,80 @@ fn Extent.new(dancer: Int, step: Step) -> Extent {
 
 // Returns the pairs, sorted, who come closer than `least` on the way from `before` to `after`.
 pub fn close_pairs(least: Length, before: [Point], after: [Point]) -> List<(Int, Int)> {
+  require before.size == after.size
+  claim every pair in result { come_too_close(least, before, after, pair.0, pair.1) }
+  claim every b in 0..before.size {
+    every a in 0..b { is_listed(result, least, before, after, a, b) }
+  }
+
   var extents =
     List.filled_by(before.size, dancer => Extent(dancer, step_of(before, after, dancer)))
+  spec unsorted = extents
   extents.sort_by_int(extent => extent.left)
 
   var pairs = List<(Int, Int)>()
   for index, one in extents {
-    for other in extents[index + 1..] {
-      if other.left - one.right >= least { break }
+    invariant every i in 0..index {
+      every j in i + 1..extents.size {
+        is_listed(pairs, least, before, after, extents[i].dancer, extents[j].dancer)
+      }
+    }
+
+    spec earlier = pairs
+    others = extents[index + 1..]
+    for at, other in others {
+      invariant earlier.is_prefix_of(pairs)
+      invariant every pair in pairs { come_too_close(least, before, after, pair.0, pair.1) }
+      invariant every i in 0..at {
+        is_listed(pairs, least, before, after, one.dancer, others[i].dancer)
+      }
+
+      if other.left - one.right >= least {
+        prove every i in at..others.size {
+          is_listed(pairs, least, before, after, one.dancer, others[i].dancer)
+        } by {
+          far_extents(least, before, after, one, others[i])
+        }
+
+        break
+      }
+
+      proof far_extents(least, before, after, one, other)
       if other.bottom - one.top >= least or one.bottom - other.top >= least { continue }
       (a, b) = (min(one.dancer, other.dancer), max(one.dancer, other.dancer))
       if not keep_apart(step_of(before, after, a), step_of(before, after, b), least) {
         pairs.push((a, b))
       }
     }
+
+    prove every other in others {
+      is_listed(pairs, least, before, after, one.dancer, other.dancer)
+    }
+  }
+
+  spec found = pairs
+  prove every b in 0..before.size {
+    every a in 0..b { is_listed(found, least, before, after, a, b) }
+  } by {
+    spec i = extents.find(unsorted[a]) else 0
+    spec j = extents.find(unsorted[b]) else 0
+    prove extents[i].dancer == a and extents[j].dancer == b
   }
 
   pairs.sort()
   pairs
+}
+
+// Whether the list has these two dancers, if they come too close.
+spec fn is_listed(
+  pairs: [(Int, Int)],
+  least: Int,
+  before: [Point],
+  after: [Point],
+  a: Int,
+  b: Int,
+) -> Bool {
+  if come_too_close(least, before, after, min(a, b), max(a, b)) {
+    pairs.has((min(a, b), max(a, b)))
+  }
 }

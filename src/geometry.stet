@@ -70,9 +70,60 @@ pub spec fn are_apart_at(a: Step, b: Step, least: Int, instant: Instant) -> Bool
 }
 
 pub spec fn are_always_apart(a: Step, b: Step, least: Int) -> Bool {
+  opaque
   every instant: Instant {
     if instant.gone >= 0 and instant.left >= 0 { are_apart_at(a, b, least, instant) }
   }
+}
+
+pub proof fn apart_either_way(a: Step, b: Step, least: Int) {
+  claim are_always_apart(a, b, least) == are_always_apart(b, a, least)
+}
+
+// A dancer who is far enough to one side of another on both counts is so in between.
+pub proof fn apart_on_one_axis(a: Step, b: Step, least: Length) {
+  claim if a.from.x - b.from.x >= least and a.to.x - b.to.x >= least {
+    are_always_apart(a, b, least)
+  }
+
+  claim if a.from.y - b.from.y >= least and a.to.y - b.to.y >= least {
+    are_always_apart(a, b, least)
+  }
+
+  prove every instant: Instant {
+    if instant.gone >= 0
+        and instant.left >= 0
+        and (a.from.x - b.from.x >= least and a.to.x - b.to.x >= least
+          or a.from.y - b.from.y >= least and a.to.y - b.to.y >= least) {
+      are_apart_at(a, b, least, instant)
+    }
+  } by {
+    stays_ahead(a.from.x, a.to.x, b.from.x, b.to.x, least, instant)
+    stays_ahead(a.from.y, a.to.y, b.from.y, b.to.y, least, instant)
+  }
+}
+
+proof fn stays_ahead(
+  a_from: Int,
+  a_to: Int,
+  b_from: Int,
+  b_to: Int,
+  least: Length,
+  instant: Instant,
+) {
+  require instant.gone >= 0, instant.left >= 0
+
+  spec lead = scaled_position(a_from, a_to, instant) - scaled_position(b_from, b_to, instant)
+  claim square(lead) >= 0
+  claim if a_from - b_from >= least and a_to - b_to >= least {
+    square(lead) >= square(least * (instant.gone + instant.left))
+  } by {
+    squares_grow(least * (instant.gone + instant.left), lead)
+  }
+}
+
+pub proof fn squares_grow(small: Int, large: Int) {
+  claim if 0 <= small <= large { square(small) <= square(large) }
 }
 
 // Why `keep_apart` is right

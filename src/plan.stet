@@ -25,21 +25,27 @@ pub spec fn obeys_limits(limits: Limits, frames: [Frame]) -> Bool {
 }
 
 // The stage is convex, so a step between two places on it stays on it.
-spec fn is_on_stage(limits: Limits, frame: [Point]) -> Bool {
+pub spec fn is_on_stage(limits: Limits, frame: [Point]) -> Bool {
   every place in frame {
     limits.stage.low.x <= place.x <= limits.stage.high.x
       and limits.stage.low.y <= place.y <= limits.stage.high.y
   }
 }
 
-spec fn is_safe_count(limits: Limits, before: [Point], after: [Point]) -> Bool {
+pub spec fn is_safe_count(limits: Limits, before: [Point], after: [Point]) -> Bool {
   before.size == after.size
-    and (every a in 0..before.size { is_no_longer_than(step_of(before, after, a), limits.speed) })
+    and (every a in 0..before.size { is_no_longer_than(step_at(before, after, a), limits.speed) })
     and every a in 0..before.size {
       every b in 0..a {
-        are_always_apart(step_of(before, after, a), step_of(before, after, b), limits.distance)
+        are_always_apart(step_at(before, after, a), step_at(before, after, b), limits.distance)
       }
     }
+}
+
+pub spec fn step_at(before: [Point], after: [Point], dancer: Int) -> Step {
+  require 0 <= dancer < before.size, dancer < after.size
+
+  Step { from: before[dancer], to: after[dancer] }
 }
 
 pub spec fn makes_formations(show: Show, frames: [Frame]) -> Bool {
@@ -50,7 +56,7 @@ pub spec fn makes_formations(show: Show, frames: [Frame]) -> Bool {
 }
 
 // Each spot has exactly one dancer, and each dancer is on a spot.
-spec fn fills(frame: [Point], spots: [Point]) -> Bool {
+pub spec fn fills(frame: [Point], spots: [Point]) -> Bool {
   (every spot in spots { frame.count(place => place == spot) == 1 })
     and every place in frame { spots.has(place) }
 }
@@ -118,7 +124,7 @@ fn check_formations(show: Show, frames: [Frame]) -> Bool {
 }
 
 pub fn step_of(before: [Point], after: [Point], dancer: Int) -> Step {
-  claim result.from == before[dancer] and result.to == after[dancer]
+  claim result == step_at(before, after, dancer)
 
   Step { from: before[dancer], to: after[dancer] }
 }

@@ -1,5 +1,5 @@
 // What the choreographer asks for.
-import ./geometry { Coordinate, Length, Point, squared_distance }
+import ./geometry { Coordinate, Length, Point, Step, is_no_longer_than, squared_distance }
 
 pub const max_counts = 10_000
 
@@ -20,6 +20,8 @@ pub data Show { limits: Limits, dancers: List<Dancer>, formations: List<Formatio
   where every formation in formations { formation.spots.size == dancers.size }
 
 pub fn Limits.can_reach(self, from: Point, to: Point, counts: Int) -> Bool {
+  claim result == is_no_longer_than(Step { from, to }, @speed * counts)
+
   reach = i128(@speed * counts)
   squared_distance(from, to) <= reach * reach
 }
