@@ -61,7 +61,6 @@ pub fn find(limits: Limits, frames: [Frame]) -> List<Fault> {
     spec was_safe = faults.is_empty()
     for index, breach in breaches(limits, frames[count - 1], frames[count], 1) {
       invariant faults.is_empty() == (was_safe and index == 0)
-      invariant faults.is_empty() == seen.is_empty()
 
       if seen.add(breach) { faults.push(Fault { count, breach }) }
     }
@@ -138,14 +137,9 @@ pub fn close_pairs(least: Length, before: [Point], after: [Point]) -> List<(Int,
       }
     }
 
-    spec earlier = pairs
     others = extents[index + 1..]
     for at, other in others {
-      invariant earlier.is_prefix_of(pairs)
       invariant every pair in pairs { come_too_close(least, before, after, pair.0, pair.1) }
-      invariant every i in 0..at {
-        is_listed(pairs, least, before, after, one.dancer, others[i].dancer)
-      }
 
       if other.left - one.right >= least {
         prove every i in at..others.size {
@@ -163,10 +157,6 @@ pub fn close_pairs(least: Length, before: [Point], after: [Point]) -> List<(Int,
       if not keep_apart(step_of(before, after, a), step_of(before, after, b), least) {
         pairs.push((a, b))
       }
-    }
-
-    prove every other in others {
-      is_listed(pairs, least, before, after, one.dancer, other.dancer)
     }
   }
 

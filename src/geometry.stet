@@ -76,6 +76,19 @@ pub spec fn are_always_apart(a: Step, b: Step, least: Int) -> Bool {
   }
 }
 
+pub spec fn are_too_close(a: Point, b: Point, least: Int) -> Bool {
+  square(a.x - b.x) + square(a.y - b.y) < square(least)
+}
+
+pub proof fn apart_at_ends(a: Step, b: Step, least: Length) {
+  require are_always_apart(a, b, least)
+  claim not are_too_close(a.from, b.from, least) and not are_too_close(a.to, b.to, least)
+  claim a.to != b.to
+
+  prove are_apart_at(a, b, least, Instant { gone: 0, left: 1 })
+  prove are_apart_at(a, b, least, Instant { gone: 1, left: 0 })
+}
+
 pub proof fn apart_either_way(a: Step, b: Step, least: Int) {
   claim are_always_apart(a, b, least) == are_always_apart(b, a, least)
 }

@@ -10,6 +10,8 @@ type Pairing { row_prices: List<i128>, column_prices: List<i128>, owners: List<I
 
 // Returns each row's column. A cost is none if that pair is forbidden.
 pub fn cheapest(size: Size, cost: fn(Int, Int) -> Int?) -> List<Int> {
+  claim if succeeds { result.size == size }
+
   var pairing = Pairing(size)
   for row in 0..size { pairing.add_row(row, cost) }
 

@@ -2,6 +2,7 @@
 // push: the places are whole numbers again before anything is tested.
 import ./faults { Breach }
 import ./geometry { Point, Step }
+import ./plan { is_on_stage }
 import ./show { Limits, Stage }
 
 // A push goes this much further than it has to, which settles a crowd in far fewer rounds.
@@ -32,6 +33,11 @@ fn Vector.direction(self) -> Vector? {
 
 // An earlier push may have mended the breach already, and then this does nothing.
 pub fn mend(limits: Limits, leg: Leg, breach: Breach, edit before: [Point], edit after: [Point]) {
+  claim leg.is_start_free or before == old before
+  claim leg.is_end_free or after == old after
+  claim if is_on_stage(limits, old before) { is_on_stage(limits, before) }
+  claim if is_on_stage(limits, old after) { is_on_stage(limits, after) }
+
   match breach {
     :too_fast(dancer) => shorten(limits, leg, edit before[dancer], edit after[dancer])
     :too_close(a, b) => separate(limits, leg, a, b, edit before, edit after)
@@ -76,16 +82,23 @@ fn separate(limits: Limits, leg: Leg, a: Int, b: Int, edit before: [Point], edit
   total = 2.0 * (start_leverage * start_leverage + end_leverage * end_leverage)
   size = min(overshoot * (least - gap.length()) * strongest / total, least / 2.0) + margin
 
-  at_start = away.times(size * start_leverage / strongest)
-  at_end = away.times(size * end_leverage / strongest)
-  push(limits.stage, edit before[a], at_start)
-  push(limits.stage, edit before[b], at_start.times(-1.0))
-  push(limits.stage, edit after[a], at_end)
-  push(limits.stage, edit after[b], at_end.times(-1.0))
+  if leg.is_start_free {
+    at_start = away.times(size * start_leverage / strongest)
+    push(limits.stage, edit before[a], at_start)
+    push(limits.stage, edit before[b], at_start.times(-1.0))
+  }
+
+  if leg.is_end_free {
+    at_end = away.times(size * end_leverage / strongest)
+    push(limits.stage, edit after[a], at_end)
+    push(limits.stage, edit after[b], at_end.times(-1.0))
+  }
 }
 
 // A dancer who is pushed against the edge of the stage slides along it.
 fn push(stage: Stage, edit place: Point, by: Vector) {
+  claim stage.has(place)
+
   place = Point {
     x: (F64(place.x) + by.x).round().to_int_clamped(stage.low.x, stage.high.x),
     y: (F64(place.y) + by.y).round().to_int_clamped(stage.low.y, stage.high.y),

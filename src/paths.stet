@@ -2,11 +2,11 @@
 //
 // Paths begin as straight lines. If those aren't safe, each may bend half way, then at the
 // quarters, and so on down to every count, so dancers get no more bends than the search needs.
-import ./faults { Fault }
+import ./faults { Fault, is_fault_of }
 import ./geometry { Point }
 import ./nudge { Leg }
-import ./plan { Frame }
-import ./show { Limits }
+import ./plan { Frame, is_on_stage, obeys_limits }
+import ./show { Counts, Limits }
 
 // How many rounds of pushing to try, before allowing more bends.
 const max_rounds = 1000
@@ -18,10 +18,34 @@ pub data Attempt { frames: List<Frame>, faults: List<Fault>, work: Int }
 // A count on which paths may bend, and where everyone is then.
 type Bend { count: Int, frame: Frame }
 
-pub fn lay_out(limits: Limits, from: Frame, to: Frame, counts: Int) -> Attempt {
+// Whether the attempt leaves `from` in time to arrive on the last count, and owns up to its faults.
+pub spec fn Attempt.is_honest(self, limits: Limits, from: Frame, counts: Counts) -> Bool {
+  @frames.size == counts + 1
+    and @frames[0] == from
+    and (every frame in @frames { frame.size == from.size })
+    and @faults.is_empty() == obeys_limits(limits, @frames)
+    and every fault in @faults { is_fault_of(fault, limits, @frames) }
+}
+
+spec fn are_in_order(bends: [Bend]) -> Bool {
+  bends.size >= 2
+    and bends[0].count == 0
+    and every end in 1..bends.size { bends[end - 1].count < bends[end].count }
+}
+
+spec fn has_everyone(limits: Limits, dancers: Int, frame: [Point]) -> Bool {
+  frame.size == dancers and is_on_stage(limits, frame)
+}
+
+pub fn lay_out(limits: Limits, from: Frame, to: Frame, counts: Counts) -> Attempt {
+  proved require from.size == to.size, is_on_stage(limits, from), is_on_stage(limits, to)
+  claim result.is_honest(limits, from, counts) and result.frames[counts] == to
+
   var bends: List<Bend> = [Bend { count: 0, frame: from }, Bend { count: counts, frame: to }]
   var work = 0
   loop {
+    invariant every bend in bends { has_everyone(limits, from.size, bend.frame) }
+
     frames = fill_in(bends)
     found = faults.find(limits, frames)
     work += counts * from.size
@@ -35,18 +59,44 @@ pub fn lay_out(limits: Limits, from: Frame, to: Frame, counts: Int) -> Attempt {
 }
 
 fn halve_legs(bends: [Bend], frames: [Frame]) -> List<Bend> {
+  proved require are_in_order(bends)
+  claim are_in_order(result) and result[result.size - 1].count == bends[bends.size - 1].count
+  claim every bend in result {
+    0 <= bend.count < frames.size and bend.frame == frames[bend.count]
+  }
+
   var counts: List<Int> = [0]
   for end in 1..bends.size {
-    counts.push((bends[end - 1].count + bends[end].count) / 2)
+    invariant counts.size >= end
+      and counts[0] == 0
+      and counts[counts.size - 1] == bends[end - 1].count >= 0
+    invariant every i in 1..counts.size { counts[i - 1] < counts[i] }
+
+    middle = (bends[end - 1].count + bends[end].count) / 2
+    if middle > bends[end - 1].count { counts.push(middle) }
     counts.push(bends[end].count)
   }
 
-  counts.dedup()
   counts.map(count => Bend { count, frame: frames[count] })
+}
+
+// Whether just the places at the inner bends have changed, and none has left the stage.
+spec fn are_nudged(limits: Limits, was: [Bend], now: [Bend]) -> Bool {
+  now.size == was.size > 0
+    and now[0] == was[0]
+    and now[now.size - 1] == was[now.size - 1]
+    and every i in 0..now.size {
+      now[i].count == was[i].count
+        and now[i].frame.size == was[i].frame.size
+        and if is_on_stage(limits, was[i].frame) { is_on_stage(limits, now[i].frame) }
+    }
 }
 
 // Mends breaches until there are none, or the rounds run out. Mending one may cause others.
 fn settle(limits: Limits, edit bends: [Bend], edit work: Int) {
+  proved require bends.size >= 2
+  claim are_nudged(limits, old bends, bends)
+
   // Each leg goes by the index of the bend that ends it.
   last = bends.size - 1
   var is_due = List.filled_by(bends.size, end => end > 0)
@@ -73,8 +123,22 @@ fn settle(limits: Limits, edit bends: [Bend], edit work: Int) {
 
 // Returns a frame for every count, going from each bend to the next at an even pace.
 fn fill_in(bends: [Bend]) -> List<Frame> {
+  proved require are_in_order(bends), every bend in bends { bend.frame.size == bends[0].frame.size }
+  spec last = bends[bends.size - 1]
+  claim result.size == last.count + 1
+    and result[0] == bends[0].frame
+    and result[last.count] == last.frame
+  claim every frame in result { frame.size == last.frame.size }
+  claim every limits: Limits {
+    if every bend in bends { is_on_stage(limits, bend.frame) } {
+      every frame in result { is_on_stage(limits, frame) }
+    }
+  }
+
   var frames: List<Frame> = [bends[0].frame]
   for end in 1..bends.size {
+    invariant frames[frames.size - 1] == bends[end - 1].frame
+
     counts = bends[end].count - bends[end - 1].count
     for count in 1..=counts {
       frames.push(between(bends[end - 1].frame, bends[end].frame, count, counts))
@@ -87,6 +151,12 @@ fn fill_in(bends: [Bend]) -> List<Frame> {
 // This rounds how far each dancer has come, and not where they are, so that dancers who move in
 // parallel keep exactly their spacing.
 fn between(from: [Point], to: [Point], count: Int, counts: Int) -> Frame {
+  proved require from.size == to.size, 1 <= count <= counts
+  claim result.size == from.size and (count < counts or result == to)
+  claim every limits: Limits {
+    if is_on_stage(limits, from) and is_on_stage(limits, to) { is_on_stage(limits, result) }
+  }
+
   List.filled_by(from.size, dancer => Point {
     x: from[dancer].x + share(to[dancer].x - from[dancer].x, count, counts),
     y: from[dancer].y + share(to[dancer].y - from[dancer].y, count, counts),
@@ -94,5 +164,8 @@ fn between(from: [Point], to: [Point], count: Int, counts: Int) -> Frame {
 }
 
 fn share(length: Int, count: Int, counts: Int) -> Int {
+  proved require 1 <= count <= counts
+  claim min(length, 0) <= result <= max(length, 0) and (count < counts or result == length)
+
   length.mul_div(count, counts, :half_even) else panic("a share is no more than the whole")
 }

@@ -1,7 +1,9 @@
-// The rules of a safe plan, and the one check that makes a Plan. The search may propose anything,
-// since sheets are only made from a Plan.
+// The rules of a safe plan, and the one check that makes a Plan. Sheets are only made from a Plan,
+// and the search is proved to propose nothing that the check would refuse.
 import ./geometry { Point, Step, are_always_apart, is_no_longer_than, keep_apart }
 import ./show { Limits, Show }
+
+part proofs/plan
 
 // Where everyone is on one count, in the order of the show's dancers.
 pub type Frame = List<Point>
@@ -49,10 +51,14 @@ pub spec fn step_at(before: [Point], after: [Point], dancer: Int) -> Step {
 }
 
 pub spec fn makes_formations(show: Show, frames: [Frame]) -> Bool {
-  every index, formation in show.formations {
-    arrival = show.formations[..index + 1].sum(each => each.counts)
-    0 <= arrival < frames.size and fills(frames[arrival], formation.spots)
-  }
+  every index in 0..show.formations.size { is_made(show, frames, index) }
+}
+
+pub spec fn is_made(show: Show, frames: [Frame], index: Int) -> Bool {
+  require 0 <= index < show.formations.size
+
+  arrival = show.formations[..index + 1].sum(each => each.counts)
+  0 <= arrival < frames.size and fills(frames[arrival], show.formations[index].spots)
 }
 
 // Each spot has exactly one dancer, and each dancer is on a spot.

@@ -1,6 +1,6 @@
 // Plans a whole show, a transition at a time. Every formation is full, so who takes which spot of
 // one makes no difference to whether the next can be reached.
-import ./plan { Frame, Plan }
+import ./plan { Frame, Plan, is_made, obeys_limits }
 import ./show { Show }
 import ./transition { Obstacle, Transition }
 
@@ -10,8 +10,17 @@ pub data Trouble { index: Int, transition: Transition, obstacle: Obstacle }
 pub fn plan_show(show: Show) -> Plan {
   claim if succeeds { result.show == show }
 
+  // Whatever the search finds passes the final check, so the panic below can't happen.
+  claim Plan.check never returned none
+
   var frames: List<Frame> = [show.dancers.map(dancer => dancer.start)]
   for index, formation in show.formations {
+    invariant frames.size == show.formations[..index].sum(each => each.counts) + 1 > 0
+    invariant frames[0] == show.dancers.map(dancer => dancer.start)
+    invariant every frame in frames { frame.size == show.dancers.size }
+    invariant obeys_limits(show.limits, frames)
+    invariant every done in 0..index { is_made(show, frames, done) }
+
     transition = Transition {
       limits: show.limits,
       from: frames[frames.size - 1],

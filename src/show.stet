@@ -17,7 +17,11 @@ pub data Stage { low: Point, high: Point } where low.x <= high.x and low.y <= hi
 pub data Limits { speed: Length, distance: Length, stage: Stage }
 
 pub data Show { limits: Limits, dancers: List<Dancer>, formations: List<Formation> }
-  where every formation in formations { formation.spots.size == dancers.size }
+  where every formation in formations { formation.spots.size == dancers.size },
+    every dancer in dancers { limits.stage.has(dancer.start) },
+    every formation in formations {
+      every spot in formation.spots { limits.stage.has(spot) }
+    }
 
 pub fn Limits.can_reach(self, from: Point, to: Point, counts: Int) -> Bool {
   claim result == is_no_longer_than(Step { from, to }, @speed * counts)

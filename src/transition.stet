@@ -4,7 +4,7 @@ import ./faults { Fault }
 import ./geometry { Point, squared_distance }
 import ./matching
 import ./paths { Attempt }
-import ./plan { Frame }
+import ./plan { Frame, fills, obeys_limits }
 import ./shortages { Shortage }
 import ./show { Counts, Limits }
 
@@ -20,7 +20,22 @@ const max_work = 20_000_000
 type Penalties = List<List<Int>>
 
 pub data Transition { limits: Limits, from: Frame, spots: List<Point>, counts: Counts }
-  where from.size == spots.size
+  where from.size == spots.size,
+    every place in from { limits.stage.has(place) },
+    every spot in spots { limits.stage.has(spot) }
+
+pub spec fn Transition.is_solved_by(self, frames: [Frame]) -> Bool {
+  frames.size == @counts + 1
+    and frames[0] == @from
+    and (every frame in frames { frame.size == @from.size })
+    and obeys_limits(@limits, frames)
+    and fills(frames[@counts], @spots)
+}
+
+spec fn Transition.is_tried_by(self, attempt: Attempt) -> Bool {
+  attempt.is_honest(@limits, @from, @counts)
+    and every place in attempt.frames[@counts] { @spots.has(place) }
+}
 
 // Why a transition has no plan. All but the last rule out every plan.
 pub type Obstacle =
@@ -33,6 +48,8 @@ pub type Obstacle =
 
 // Returns a frame for each count, beginning with `from`.
 pub fn Transition.solve(self) -> List<Frame> {
+  claim if succeeds { @is_solved_by(result) }
+
   crowded = @crowded_pairs(@from)
   if not crowded.is_empty() { fail Obstacle.crowded_start(crowded) }
 
@@ -42,12 +59,16 @@ pub fn Transition.solve(self) -> List<Frame> {
 
   best = @search(choices)
   if not best.faults.is_empty() { fail Obstacle.unsolved(best.faults) }
+  proof plan.safe_arrival_fills(@limits, best.frames[@counts - 1], best.frames[@counts], @spots)
   best.frames
 }
 
 // Returns the first safe attempt, or else the one with the fewest faults. After each failure, the
 // spots of the dancers in trouble cost them more, until it's cheaper for some of them to trade.
 fn Transition.search(self, take first_choices: List<Int>) -> Attempt {
+  proved require first_choices.size == @spots.size
+  claim @is_tried_by(result)
+
   var choices = first_choices, latest = @attempt(choices), best = latest, work = latest.work
   var penalties: Penalties = List.filled(@spots.size, List.filled(@spots.size, 0))
 
@@ -79,6 +100,9 @@ fn Transition.search(self, take first_choices: List<Int>) -> Attempt {
 }
 
 fn Transition.attempt(self, choices: [Int]) -> Attempt {
+  proved require choices.size == @spots.size
+  claim @is_tried_by(result)
+
   paths.lay_out(@limits, @from, @places(choices), @counts)
 }
 
