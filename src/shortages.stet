@@ -61,7 +61,10 @@ fn both_sides(transition: Transition) -> List<(Crowd, List<Vacancy>)> {
     crowds.map(crowd => crowd.rows.map(dancer => gap(transition, misses[dancer])).min())
   })
 
-  partners = matching.cheapest(crowds.size, (vacancy, crowd) => gaps[vacancy][crowd]) catch _ {
+  partners = matching.cheapest(
+    crowds.size,
+    (vacancy, crowd) => try gaps.get(vacancy)?.get(crowd),
+  ) catch _ {
     panic("no pair is forbidden")
   }
 
@@ -77,6 +80,8 @@ fn both_sides(transition: Transition) -> List<(Crowd, List<Vacancy>)> {
 }
 
 fn crowds_among(transition: Transition, dancers: [Int]) -> List<Crowd> {
+  proved require dancers.all_distinct(dancer => dancer)
+
   size = transition.spots.size
   matching.shortages(size, dancers, (dancer, spot) => transition.cost(dancer, spot))
 }
@@ -106,6 +111,13 @@ fn gap(transition: Transition, miss: Miss) -> Int {
 
 // This serves for dancers and for spots, as there are as many of each.
 fn all_but(transition: Transition, left_out: [Int]) -> List<Int> {
+  claim result.all_distinct(index => index)
+  claim every index in result {
+    0 <= index < transition.spots.size and not left_out.has(index)
+  }
+
+  claim every index in 0..transition.spots.size { left_out.has(index) or result.has(index) }
+
   skipped = Set.of(left_out)
   List.filled_by(transition.spots.size, index => index).filter(index => not skipped.has(index))
 }

@@ -1,7 +1,7 @@
 // Plans the way from one formation to the next.
 import random
 import ./faults { Fault }
-import ./geometry { Point, squared_distance }
+import ./geometry { Point, Step, is_no_longer_than, max_length, squared_distance }
 import ./matching
 import ./paths { Attempt }
 import ./plan { Frame, fills, obeys_limits }
@@ -16,8 +16,8 @@ const max_retries = 150
 const max_work = 20_000_000
 
 // What's added to the cost of giving a dancer a spot, as that has led to trouble before. Each retry
-// adds less than 5e16, so `max_retries` of them fit in an Int.
-type Penalties = List<List<Int>>
+// adds less than 5e16.
+type Penalty = Int where 0 <= it <= max_retries * 50_000_000_000_000_000
 
 pub data Transition { limits: Limits, from: Frame, spots: List<Point>, counts: Counts }
   where from.size == spots.size,
@@ -70,7 +70,7 @@ fn Transition.search(self, take first_choices: List<Int>) -> Attempt {
   claim @is_tried_by(result)
 
   var choices = first_choices, latest = @attempt(choices), best = latest, work = latest.work
-  var penalties: Penalties = List.filled(@spots.size, List.filled(@spots.size, 0))
+  var penalties: List<List<Penalty>> = List.filled(@spots.size, List.filled(@spots.size, 0))
 
   // The seed is fixed, so that a file always gives the same sheets.
   var rng = random.new(1)
@@ -83,7 +83,7 @@ fn Transition.search(self, take first_choices: List<Int>) -> Attempt {
     }
 
     next = matching.cheapest(@spots.size, (dancer, spot) => {
-      (try @cost(dancer, spot)) + penalties[dancer][spot]
+      (try @cost(dancer, spot)) + (try penalties.get(dancer)?.get(spot))
     }) catch _ {
       panic("penalties put no spot out of reach")
     }
@@ -121,8 +121,20 @@ fn Transition.nearest_spots(self) -> List<Int> {
   }
 }
 
-// Returns none if the spot is out of reach.
+// Returns none if the spot is out of reach, or there's no such dancer or spot.
 pub fn Transition.cost(self, dancer: Int, spot: Int) -> Int? {
-  if not @limits.can_reach(@from[dancer], @spots[spot], @counts) { return none }
-  squared_distance(@from[dancer], @spots[spot])
+  claim never panics
+  claim (result is not none) == @reaches(dancer, spot)
+  claim if result is some(cost) { 0 <= cost <= 8 * max_length * max_length }
+
+  (from, to) = (try @from.get(dancer), try @spots.get(spot))
+  if not @limits.can_reach(from, to, @counts) { return none }
+  squared_distance(from, to)
+}
+
+// Whether the spot is no further than the dancer can go at the top speed.
+pub spec fn Transition.reaches(self, dancer: Int, spot: Int) -> Bool {
+  0 <= dancer < @from.size
+    and 0 <= spot < @spots.size
+    and is_no_longer_than(Step { from: @from[dancer], to: @spots[spot] }, @limits.speed * @counts)
 }
