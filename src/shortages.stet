@@ -3,12 +3,26 @@
 // As there are as many spots as dancers, a shortage has two sides: a crowd of dancers who can reach
 // too few spots, and a vacancy, or spots that too few dancers can reach. One spot that's too far
 // away makes a crowd of the whole company, so a shortage is told from its smaller side.
-import ./geometry { squared_distance }
+import ./geometry { square, squared_distance }
 import ./matching
 import ./transition { Transition }
 
 type Crowd = matching.Shortage    // Its rows are dancers, and its columns are spots.
 type Vacancy = matching.Shortage  // Its rows are spots, and its columns are dancers.
+
+pub spec fn is_crowd(transition: Transition, crowd: matching.Shortage) -> Bool {
+  opaque
+  size = transition.spots.size
+  are_some_of(size, crowd.rows)
+    and crowd.is_real(size, (dancer, spot) => transition.cost(dancer, spot))
+}
+
+spec fn is_vacancy(transition: Transition, vacancy: Vacancy) -> Bool {
+  opaque
+  size = transition.spots.size
+  are_some_of(size, vacancy.rows)
+    and vacancy.is_real(size, (spot, dancer) => transition.cost(dancer, spot))
+}
 
 pub type Kind =
   | too_few_spots    // The dancers can reach only the spots.
@@ -21,11 +35,111 @@ pub data Shortage { kind: Kind, dancers: List<Int>, spots: List<Int>, miss: Miss
 pub data Miss { dancer: Int, spot: Int }
 
 // This may have a repeat.
-pub fn Shortage.in_trouble(self) -> List<Int> { @dancers + [@miss.dancer] }
+pub fn Shortage.in_trouble(self) -> List<Int> {
+  claim every dancer: Int { result.has(dancer) == @names(dancer) }
+
+  @dancers + [@miss.dancer]
+}
+
+pub spec fn Shortage.names(self, dancer: Int) -> Bool {
+  @dancers.has(dancer) or dancer == @miss.dancer
+}
+
+// Whether it's all that its type says.
+pub spec fn Shortage.is_true_of(self, transition: Transition) -> Bool {
+  size = transition.spots.size
+  are_some_of(size, @dancers)
+    and are_some_of(size, @spots)
+    and 0 <= @miss.dancer < size
+    and 0 <= @miss.spot < size
+    and match @kind {
+      :too_few_spots => @spots.size < @dancers.size
+        and (every spot in 0..size {
+          @spots.has(spot) == any dancer in @dancers { transition.reaches(dancer, spot) }
+        })
+        and @dancers.has(@miss.dancer)
+        and not @spots.has(@miss.spot)
+        and every dancer in @dancers {
+          every spot in 0..size {
+            @spots.has(spot) or @miss.is_as_near(transition, dancer, spot)
+          }
+        }
+      :too_few_dancers => @dancers.size < @spots.size
+        and (every dancer in 0..size {
+          @dancers.has(dancer) == any spot in @spots { transition.reaches(dancer, spot) }
+        })
+        and @spots.has(@miss.spot)
+        and not @dancers.has(@miss.dancer)
+        and every spot in @spots {
+          every dancer in 0..size {
+            @dancers.has(dancer) or @miss.is_as_near(transition, dancer, spot)
+          }
+        }
+    }
+}
+
+pub spec fn are_some_of(size: Int, indexes: [Int]) -> Bool {
+  indexes.all_distinct(index => index) and every index in indexes { 0 <= index < size }
+}
+
+spec fn Miss.is_as_near(self, transition: Transition, dancer: Int, spot: Int) -> Bool {
+  squared_walk(transition, @dancer, @spot) <= squared_walk(transition, dancer, spot)
+}
+
+spec fn squared_walk(transition: Transition, dancer: Int, spot: Int) -> Int {
+  opaque
+  if not (0 <= dancer < transition.from.size and 0 <= spot < transition.spots.size) { return 0 }
+  (from, to) = (transition.from[dancer], transition.spots[spot])
+  square(to.x - from.x) + square(to.y - from.y)
+}
+
+// `owners` has the dancer, if any, for each spot. This says that each can reach theirs, and that
+// everyone who's named in no shortage has one.
+pub spec fn places_the_unnamed(owners: [Int?], transition: Transition, found: [Shortage]) -> Bool {
+  owners.size == transition.spots.size
+    and (every spot, owner in owners {
+      if owner is some(dancer) { transition.reaches(dancer, spot) }
+    })
+    and every dancer in 0..transition.from.size {
+      owners.has(dancer) or any shortage in found { shortage.names(dancer) }
+    }
+}
 
 // Returns the shortages, in the order of their first dancers. Everyone who isn't in trouble in one
 // of them could have a spot in reach.
 pub fn find(transition: Transition) -> List<Shortage> {
+  claim every shortage in result { shortage.is_true_of(transition) }
+  claim any owners: List<Int?> { places_the_unnamed(owners, transition, result) }
+
+  var found = first_shortages(transition)
+
+  // That may not be enough. The dancer who's nearest a vacancy may be no part of the crowd, and a
+  // crowd may be short of several spots.
+  named = found.flat_map(shortage => shortage.in_trouble())
+  prove every dancer in named {
+    any shortage in found { shortage.names(dancer) }
+  }
+
+  unnamed = all_but(transition, named)
+  crowds = crowds_among(transition, unnamed)
+  more = crowds.map(crowd => of_crowd(transition, crowd))
+  found += more
+  prove every dancer in 0..transition.from.size {
+    if not unnamed.has(dancer) or any crowd in crowds { crowd.rows.has(dancer) } {
+      any shortage in found { shortage.names(dancer) }
+    }
+  }
+
+  in_order =
+    found.sorted_by(shortage => shortage.in_trouble().min() else panic("a miss has a dancer"))
+
+  in_order
+}
+
+// Returns each shortage from its smaller side.
+fn first_shortages(transition: Transition) -> List<Shortage> {
+  claim every shortage in result { shortage.is_true_of(transition) }
+
   var found = List<Shortage>()
   for (crowd, vacancies) in both_sides(transition) {
     // The first crowd is weighed against the first vacancy, and a tie goes to the dancers. Later
@@ -39,21 +153,22 @@ pub fn find(transition: Transition) -> List<Shortage> {
     }
   }
 
-  // That may not be enough. The dancer who's nearest a vacancy may be no part of the crowd, and a
-  // crowd may be short of several spots.
-  unnamed = all_but(transition, found.flat_map(shortage => shortage.in_trouble()))
-  for crowd in crowds_among(transition, unnamed) { found.push(of_crowd(transition, crowd)) }
-
-  found.sorted_by(shortage => shortage.in_trouble().min() else panic("a miss has a dancer"))
+  found
 }
 
 // Returns crowds, each with its vacancies in order. Crowds that share a dancer are one shortage,
 // and the first of them stands for it.
 fn both_sides(transition: Transition) -> List<(Crowd, List<Vacancy>)> {
+  claim every sides in result {
+    is_crowd(transition, sides.0) and every vacancy in sides.1 { is_vacancy(transition, vacancy) }
+  }
+
   everyone = all_but(transition, [])
   crowds = crowds_among(transition, everyone)
   vacancies =
     matching.shortages(everyone.size, everyone, (spot, dancer) => transition.cost(dancer, spot))
+
+  prove every vacancy in vacancies { is_vacancy(transition, vacancy) }
 
   // There are as many of each. The nearest go together, so each wing's are compared with its own.
   gaps = vacancies.map(vacancy => {
@@ -70,6 +185,10 @@ fn both_sides(transition: Transition) -> List<(Crowd, List<Vacancy>)> {
 
   var groups = Map<Int, List<Vacancy>>()
   for index, vacancy in vacancies {
+    invariant every _, group in groups {
+      every each in group { is_vacancy(transition, each) }
+    }
+
     dancers = Set.of(crowds[partners[index]].rows)
     first = crowds.find_where(crowd => crowd.rows.any(dancer => dancers.has(dancer)))
       else panic("a crowd shares its own dancers")
@@ -81,24 +200,48 @@ fn both_sides(transition: Transition) -> List<(Crowd, List<Vacancy>)> {
 
 fn crowds_among(transition: Transition, dancers: [Int]) -> List<Crowd> {
   proved require dancers.all_distinct(dancer => dancer)
+  proved require every dancer in dancers { 0 <= dancer < transition.spots.size }
+  claim every crowd in result { is_crowd(transition, crowd) }
+  claim any owners: List<Int?> {
+    matching.places_the_rest(
+      owners,
+      transition.spots.size,
+      dancers,
+      result,
+      (dancer, spot) => transition.cost(dancer, spot),
+    )
+  }
 
   size = transition.spots.size
   matching.shortages(size, dancers, (dancer, spot) => transition.cost(dancer, spot))
 }
 
 fn of_crowd(transition: Transition, crowd: Crowd) -> Shortage {
+  claim if is_crowd(transition, crowd) { result.is_true_of(transition) }
+  claim result.dancers == crowd.rows
+
   miss = nearest(transition, crowd.rows, all_but(transition, crowd.columns))
   Shortage { kind: :too_few_spots, dancers: crowd.rows, spots: crowd.columns, miss }
 }
 
 fn of_vacancy(transition: Transition, vacancy: Vacancy, crowd: Crowd) -> Shortage {
+  claim if is_vacancy(transition, vacancy) and is_crowd(transition, crowd) {
+    result.is_true_of(transition)
+  }
+
   // A tie goes to one of the crowd, as naming that dancer leaves room for the rest of it.
-  miss = nearest(transition, crowd.rows + all_but(transition, vacancy.columns), vacancy.rows)
+  candidates = crowd.rows.filter(dancer => not vacancy.columns.has(dancer))
+  miss = nearest(transition, candidates + all_but(transition, vacancy.columns), vacancy.rows)
   Shortage { kind: :too_few_dancers, dancers: vacancy.columns, spots: vacancy.rows, miss }
 }
 
 // Returns the first of the shortest walks from one of the dancers to one of the spots.
 fn nearest(transition: Transition, dancers: [Int], spots: [Int]) -> Miss {
+  claim dancers.has(result.dancer) and spots.has(result.spot)
+  claim every dancer in dancers {
+    every spot in spots { result.is_as_near(transition, dancer, spot) }
+  }
+
   dancers
       .flat_map(dancer => spots.map(spot => Miss { dancer, spot }))
       .min_by(miss => gap(transition, miss))
@@ -106,6 +249,8 @@ fn nearest(transition: Transition, dancers: [Int], spots: [Int]) -> Miss {
 }
 
 fn gap(transition: Transition, miss: Miss) -> Int {
+  claim result == squared_walk(transition, miss.dancer, miss.spot)
+
   squared_distance(transition.from[miss.dancer], transition.spots[miss.spot])
 }
 
