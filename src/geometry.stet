@@ -17,7 +17,11 @@ pub fn squared_distance(a: Point, b: Point) -> Int {
 }
 
 // This is rounded down, so it's for showing to people and not for deciding what's safe.
-pub fn distance(a: Point, b: Point) -> Int { squared_distance(a, b).isqrt() }
+pub fn distance(a: Point, b: Point) -> Int {
+  claim result >= 0 and square(result) <= square(a.x - b.x) + square(a.y - b.y) < square(result + 1)
+
+  squared_distance(a, b).isqrt()
+}
 
 pub fn Step.is_within(self, limit: Length) -> Bool {
   claim result == is_no_longer_than(self, limit)
@@ -87,6 +91,13 @@ pub proof fn apart_at_ends(a: Step, b: Step, least: Length) {
 
   prove are_apart_at(a, b, least, Instant { gone: 0, left: 1 })
   prove are_apart_at(a, b, least, Instant { gone: 1, left: 0 })
+}
+
+pub proof fn apart_when_still(a: Point, b: Point, least: Length) {
+  spec (still_a, still_b) = (Step { from: a, to: a }, Step { from: b, to: b })
+  claim are_always_apart(still_a, still_b, least) != are_too_close(a, b, least)
+
+  prove keep_apart(still_a, still_b, least) != are_too_close(a, b, least)
 }
 
 pub proof fn apart_either_way(a: Step, b: Step, least: Int) {

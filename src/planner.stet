@@ -1,14 +1,37 @@
 // Plans a whole show, a transition at a time. Every formation is full, so who takes which spot of
 // one makes no difference to whether the next can be reached.
-import ./plan { Frame, Plan, is_made, obeys_limits }
+import ./geometry { Point }
+import ./plan { Frame, Plan, fills, is_made, obeys_limits }
 import ./show { Show }
 import ./transition { Obstacle, Transition }
 
 // The first transition that has no plan. It leads to the formation at `index`.
 pub data Trouble { index: Int, transition: Transition, obstacle: Obstacle }
 
+// Whether the transition is the show's, and has that obstacle.
+pub spec fn Trouble.is_true_of(self, show: Show) -> Bool {
+  0 <= @index < show.formations.size
+    and @transition.limits == show.limits
+    and @transition.spots == show.formations[@index].spots
+    and @transition.counts == show.formations[@index].counts
+    and can_begin(show, @index, @transition.from)
+    and @obstacle.is_true_of(@transition)
+}
+
+// Whether the dancers could be standing so when the transition to the formation at `index` begins.
+spec fn can_begin(show: Show, index: Int, frame: [Point]) -> Bool {
+  require 0 <= index < show.formations.size
+
+  if index == 0 {
+    frame == show.dancers.map(dancer => dancer.start)
+  } else {
+    fills(frame, show.formations[index - 1].spots)
+  }
+}
+
 pub fn plan_show(show: Show) -> Plan {
   claim if succeeds { result.show == show }
+  claim if fails trouble { trouble.is_true_of(show) }
 
   // Whatever the search finds passes the final check, so the panic below can't happen.
   claim Plan.check never returned none

@@ -122,18 +122,14 @@ pub fn find(transition: Transition) -> List<Shortage> {
 
   unnamed = all_but(transition, named)
   crowds = crowds_among(transition, unnamed)
-  more = crowds.map(crowd => of_crowd(transition, crowd))
-  found += more
+  found += crowds.map(crowd => of_crowd(transition, crowd))
   prove every dancer in 0..transition.from.size {
     if not unnamed.has(dancer) or any crowd in crowds { crowd.rows.has(dancer) } {
       any shortage in found { shortage.names(dancer) }
     }
   }
 
-  in_order =
-    found.sorted_by(shortage => shortage.in_trouble().min() else panic("a miss has a dancer"))
-
-  in_order
+  found.sorted_by(shortage => shortage.in_trouble().min() else panic("a miss has a dancer"))
 }
 
 // Returns each shortage from its smaller side.

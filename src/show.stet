@@ -32,6 +32,9 @@ pub fn Limits.can_reach(self, from: Point, to: Point, counts: Int) -> Bool {
 
 // Returns the fewest counts for which `can_reach` is true.
 pub fn Limits.counts_to_reach(self, from: Point, to: Point) -> Int {
+  claim result >= 0 and is_no_longer_than(Step { from, to }, @speed * result)
+  claim every fewer in 0..result { not is_no_longer_than(Step { from, to }, @speed * fewer) }
+
   whole_counts = geometry.distance(from, to) / @speed
   if @can_reach(from, to, whole_counts) { whole_counts } else { whole_counts + 1 }
 }

@@ -1,12 +1,14 @@
 // Plans the way from one formation to the next.
 import random
-import ./faults { Fault }
-import ./geometry { Point, Step, is_no_longer_than, max_length, squared_distance }
+import ./faults { Fault, come_too_close }
+import ./geometry { Point, Step, are_too_close, is_no_longer_than, max_length, squared_distance }
 import ./matching
 import ./paths { Attempt }
 import ./plan { Frame, fills, obeys_limits }
-import ./shortages { Shortage }
+import ./shortages { Shortage, are_some_of, is_crowd, places_the_unnamed }
 import ./show { Counts, Limits }
+
+part proofs/transition
 
 // If the first way of sharing out the spots has no safe paths, up to this many more are tried.
 const max_retries = 150
@@ -46,9 +48,45 @@ pub type Obstacle =
   // The search gave up, and its best try had these faults.
   | unsolved(faults: List<Fault>)
 
+// Whether the obstacle is really there. Each kind has someone to name.
+pub spec fn Obstacle.is_true_of(self, transition: Transition) -> Bool {
+  least = transition.limits.distance
+  match self {
+    :crowded_start(pairs) => pairs.size > 0 and are_the_crowded(pairs, least, transition.from)
+    :crowded_spots(pairs, choices) => pairs.size > 0
+      and transition.is_shared_out_by(choices)
+      and are_the_crowded(pairs, least, choices.map(spot => transition.spots[spot]))
+    :out_of_reach(found) => found.size > 0
+      and (every shortage in found { shortage.is_true_of(transition) })
+      and any owners: List<Int?> { places_the_unnamed(owners, transition, found) }
+    :unsolved(found) => found.size > 0
+      and any attempt: Attempt { transition.is_tried_by(attempt) and attempt.faults == found }
+  }
+}
+
+// Whether these are just the pairs of places that are closer than `least`.
+pub spec fn are_the_crowded(pairs: [(Int, Int)], least: Int, places: [Point]) -> Bool {
+  (every pair in pairs {
+    0 <= pair.0 < pair.1 < places.size and are_too_close(places[pair.0], places[pair.1], least)
+  })
+    and every b in 0..places.size {
+      every a in 0..b {
+        if are_too_close(places[a], places[b], least) { pairs.has((a, b)) }
+      }
+    }
+}
+
+// Whether `choices` gives each dancer a spot of their own, in reach.
+pub spec fn Transition.is_shared_out_by(self, choices: [Int]) -> Bool {
+  choices.size == @spots.size
+    and are_some_of(@spots.size, choices)
+    and every dancer, spot in choices { @reaches(dancer, spot) }
+}
+
 // Returns a frame for each count, beginning with `from`.
 pub fn Transition.solve(self) -> List<Frame> {
   claim if succeeds { @is_solved_by(result) }
+  claim if fails obstacle { obstacle.is_true_of(self) }
 
   crowded = @crowded_pairs(@from)
   if not crowded.is_empty() { fail Obstacle.crowded_start(crowded) }
@@ -109,6 +147,17 @@ fn Transition.attempt(self, choices: [Int]) -> Attempt {
 fn Transition.places(self, choices: [Int]) -> Frame { choices.map(spot => @spots[spot]) }
 
 fn Transition.crowded_pairs(self, frame: [Point]) -> List<(Int, Int)> {
+  claim are_the_crowded(result, @limits.distance, frame)
+
+  prove every b in 0..frame.size {
+    every a in 0..b {
+      come_too_close(@limits.distance, frame, frame, a, b)
+        == are_too_close(frame[a], frame[b], @limits.distance)
+    }
+  } by {
+    geometry.apart_when_still(frame[a], frame[b], @limits.distance)
+  }
+
   faults.close_pairs(@limits.distance, frame, frame)
 }
 
@@ -116,8 +165,16 @@ fn Transition.crowded_pairs(self, frame: [Point]) -> List<(Int, Int)> {
 // Squares share the walking out, and they leave no two dancers heading against each other, unless
 // trading spots would put one out of reach.
 fn Transition.nearest_spots(self) -> List<Int> {
-  matching.cheapest(@spots.size, (dancer, spot) => @cost(dancer, spot)) catch _ {
-    fail Obstacle.out_of_reach(shortages.find(self))
+  claim if succeeds { @is_shared_out_by(result) }
+  claim if fails obstacle { obstacle.is_true_of(self) }
+
+  matching.cheapest(@spots.size, (dancer, spot) => @cost(dancer, spot)) catch _crowd {
+    found = shortages.find(self)
+    prove every owners: List<Int?> { not places_the_unnamed(owners, self, []) } by {
+      crowd_leaves_one_out(self, _crowd, owners)
+    }
+
+    fail Obstacle.out_of_reach(found)
   }
 }
 
