@@ -127,6 +127,31 @@ pub proof fn apart_on_one_axis(a: Step, b: Step, least: Length) {
   }
 }
 
+// No detour is shorter than the straight line.
+pub proof fn lengths_add_up(a: Point, b: Point, c: Point, first: Int, second: Int) {
+  require first >= 0, is_no_longer_than(Step { from: a, to: b }, first)
+  require second >= 0, is_no_longer_than(Step { from: b, to: c }, second)
+  claim is_no_longer_than(Step { from: a, to: c }, first + second)
+
+  product_is_limited(b.x - a.x, b.y - a.y, c.x - b.x, c.y - b.y, first, second)
+}
+
+proof fn product_is_limited(ux: Int, uy: Int, vx: Int, vy: Int, u: Int, v: Int) {
+  require u >= 0, square(ux) + square(uy) <= square(u)
+  require v >= 0, square(vx) + square(vy) <= square(v)
+  claim ux * vx + uy * vy <= u * v
+
+  prove square(ux * vx + uy * vy) + square(ux * vy - uy * vx)
+    == (square(ux) + square(uy)) * (square(vx) + square(vy))
+
+  products_grow(square(ux) + square(uy), square(u), square(vx) + square(vy), square(v))
+  squares_grow(u * v + 1, ux * vx + uy * vy)
+}
+
+proof fn products_grow(a: Int, b: Int, c: Int, d: Int) {
+  claim if 0 <= a <= b and 0 <= c <= d { a * c <= b * d }
+}
+
 proof fn stays_ahead(
   a_from: Int,
   a_to: Int,

@@ -1,6 +1,6 @@
 // The rules of a safe plan, and the one check that makes a Plan. Sheets are only made from a Plan,
 // and the search is proved to propose nothing that the check would refuse.
-import ./geometry { Point, Step, are_always_apart, is_no_longer_than, keep_apart }
+import ./geometry { Point, Step, are_always_apart, are_too_close, is_no_longer_than, keep_apart }
 import ./show { Limits, Show }
 
 part proofs/plan

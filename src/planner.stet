@@ -5,29 +5,10 @@ import ./plan { Frame, Plan, fills, is_made, obeys_limits }
 import ./show { Show }
 import ./transition { Obstacle, Transition }
 
+part proofs/planner
+
 // The first transition that has no plan. It leads to the formation at `index`.
 pub data Trouble { index: Int, transition: Transition, obstacle: Obstacle }
-
-// Whether the transition is the show's, and has that obstacle.
-pub spec fn Trouble.is_true_of(self, show: Show) -> Bool {
-  0 <= @index < show.formations.size
-    and @transition.limits == show.limits
-    and @transition.spots == show.formations[@index].spots
-    and @transition.counts == show.formations[@index].counts
-    and can_begin(show, @index, @transition.from)
-    and @obstacle.is_true_of(@transition)
-}
-
-// Whether the dancers could be standing so when the transition to the formation at `index` begins.
-spec fn can_begin(show: Show, index: Int, frame: [Point]) -> Bool {
-  require 0 <= index < show.formations.size
-
-  if index == 0 {
-    frame == show.dancers.map(dancer => dancer.start)
-  } else {
-    fills(frame, show.formations[index - 1].spots)
-  }
-}
 
 pub fn plan_show(show: Show) -> Plan {
   claim if succeeds { result.show == show }
@@ -56,4 +37,51 @@ pub fn plan_show(show: Show) -> Plan {
   }
 
   Plan.check(show, frames) else panic("the search returned a plan that breaks a rule")
+}
+
+// Whether the transition is the show's, and has that obstacle.
+pub spec fn Trouble.is_true_of(self, show: Show) -> Bool {
+  0 <= @index < show.formations.size
+    and @transition.limits == show.limits
+    and @transition.spots == show.formations[@index].spots
+    and @transition.counts == show.formations[@index].counts
+    and can_begin(show, @index, @transition.from)
+    and @obstacle.is_true_of(@transition)
+}
+
+// Whether the dancers could be standing so when the transition to the formation at `index` begins.
+spec fn can_begin(show: Show, index: Int, frame: [Point]) -> Bool {
+  require 0 <= index < show.formations.size
+
+  if index == 0 {
+    frame == show.dancers.map(dancer => dancer.start)
+  } else {
+    fills(frame, show.formations[index - 1].spots)
+  }
+}
+
+// Whether `frames` leads safely to the formation at `index`, from any way of standing before it.
+spec fn leads_to(show: Show, index: Int, frames: [Frame]) -> Bool {
+  0 <= index < show.formations.size
+    and frames.size == show.formations[index].counts + 1
+    and (every frame in frames { frame.size == show.dancers.size })
+    and can_begin(show, index, frames[0])
+    and obeys_limits(show.limits, frames)
+    and fills(frames[frames.size - 1], show.formations[index].spots)
+}
+
+// When a refusal says that no safe plan exists, none does: not for that transition, whoever took
+// which spot before it, and so not for the show.
+pub proof fn no_plan_exists(show: Show, trouble: Trouble) {
+  require trouble.is_true_of(show), trouble.obstacle is not :unsolved(_)
+  claim every frames: List<Frame> { not leads_to(show, trouble.index, frames) } by {
+    transition.obstacle_rules_out(trouble.transition, trouble.obstacle, frames)
+    if leads_to(show, trouble.index, frames) and trouble.index > 0 {
+      plan.fills_alike(trouble.transition.from, frames[0], show.formations[trouble.index - 1].spots)
+    }
+  }
+
+  claim every safe: Plan { safe.show != show } by {
+    if safe.show == show { plan_has_each_transition(safe, trouble.index) }
+  }
 }

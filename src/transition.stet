@@ -4,7 +4,7 @@ import ./faults { Fault, come_too_close }
 import ./geometry { Point, Step, are_too_close, is_no_longer_than, max_length, squared_distance }
 import ./matching
 import ./paths { Attempt }
-import ./plan { Frame, fills, obeys_limits }
+import ./plan { Frame, fills, has_room, obeys_limits, step_at }
 import ./shortages { Shortage, are_some_of, is_crowd, places_the_unnamed }
 import ./show { Counts, Limits }
 

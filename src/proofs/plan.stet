@@ -1,12 +1,25 @@
 // What follows from the rules of a safe plan.
 part of plan
 
+pub spec fn has_room(limits: Limits, frame: [Point]) -> Bool {
+  every a in 0..frame.size {
+    every b in 0..frame.size {
+      a == b or not are_too_close(frame[a], frame[b], limits.distance)
+    }
+  }
+}
+
 pub proof fn safe_count_has_room(limits: Limits, before: [Point], after: [Point]) {
   require is_safe_count(limits, before, after)
   claim after.all_distinct(place => place)
+  claim has_room(limits, before) and has_room(limits, after)
 
   prove every a in 0..after.size {
-    every b in 0..a { after[a] != after[b] }
+    every b in 0..a {
+      after[a] != after[b]
+        and not are_too_close(before[a], before[b], limits.distance)
+        and not are_too_close(after[a], after[b], limits.distance)
+    }
   } by {
     geometry.apart_at_ends(step_at(before, after, a), step_at(before, after, b), limits.distance)
   }
@@ -20,4 +33,26 @@ pub proof fn safe_arrival_fills(limits: Limits, before: [Point], after: [Point],
 
   safe_count_has_room(limits, before, after)
   pigeonhole(after, place => place, spots)
+}
+
+// However dancers wait or bend, they get no further than the top speed times the counts.
+pub proof fn reach_is_limited(limits: Limits, frames: [Frame], dancer: Int, counts: Int) {
+  require obeys_limits(limits, frames), 0 <= counts < frames.size
+  require every frame in frames { 0 <= dancer < frame.size }
+  decreases counts
+  claim is_no_longer_than(step_at(frames[0], frames[counts], dancer), limits.speed * counts)
+
+  if counts > 0 {
+    reach_is_limited(limits, frames, dancer, counts - 1)
+    (first, previous, last) =
+      (frames[0][dancer], frames[counts - 1][dancer], frames[counts][dancer])
+    prove is_safe_count(limits, frames[counts - 1], frames[counts])
+    geometry.lengths_add_up(first, previous, last, limits.speed * (counts - 1), limits.speed)
+  }
+}
+
+// Two ways to fill the same spots have the same places.
+pub proof fn fills_alike(one: [Point], other: [Point], spots: [Point]) {
+  require fills(one, spots), fills(other, spots)
+  claim one.all_distinct(place => place) and every place in one { other.has(place) }
 }
