@@ -12,7 +12,14 @@ pub type Breach = too_fast(Int) | too_close(Int, Int)
 // A breach on the way to `count` from the count before.
 pub data Fault { count: Int, breach: Breach }
 
+pub spec fn Breach.names(self, dancer: Int) -> Bool {
+  self is :too_fast(one) and dancer == one
+    or self is :too_close(a, b) and (dancer == a or dancer == b)
+}
+
 pub fn Breach.dancers(self) -> List<Int> {
+  claim every dancer: Int { result.has(dancer) == @names(dancer) }
+
   match self {
     :too_fast(dancer) => [dancer]
     :too_close(a, b) => [a, b]

@@ -9,56 +9,91 @@ import ./transition { Obstacle, Transition }
 // One wrong number can put every pair in trouble. All the dancers are still named.
 const max_details = 10
 
-// `dancers` may have repeats.
-type Explanation { dancers: List<Int>, details: List<Text> }
-
 // `start` is the count on which the transition begins.
 type Scene { show: read Show, transition: read Transition, start: Int }
 
 pub fn trouble_text(show: Show, trouble: Trouble) -> Text {
+  claim result.starts_with("{heading(show, trouble)}\n{roll_call(show, trouble.obstacle)}")
+
   start = show.formations[..trouble.index].sum(formation => formation.counts)
-  scene = Scene { show, transition: trouble.transition, start }
-  explanation = scene.explain(trouble.obstacle)
+  details = Scene { show, transition: trouble.transition, start }.details(trouble.obstacle)
+  var text = "{heading(show, trouble)}\n{roll_call(show, trouble.obstacle)}"
+  for detail in details.first_items(max_details) { text.add("\n  {detail}") }
+  left_out = details.size - max_details
+  if left_out > 0 { text.add("\n  And {left_out} more.") }
+  text
+}
+
+fn heading(show: Show, trouble: Trouble) -> Text {
+  // It only says "exists" where `planner.no_plan_exists` applies.
+  claim if trouble.obstacle is :unsolved(_) {
+    result.starts_with("No safe plan was found for transition {trouble.index + 1}, ")
+  } else {
+    result.starts_with("No safe plan exists for transition {trouble.index + 1}, ")
+  }
+
   verdict = if trouble.obstacle is :unsolved(_) { "was found" } else { "exists" }
   from = if trouble.index == 0 { "the start" } else { show.formations[trouble.index - 1].name[..] }
   to = show.formations[trouble.index].name
-  names = Set.of(explanation.dancers).keys().sorted().map(dancer => scene.name(dancer))
-
-  var lines: List<Text> = [
-    "No safe plan {verdict} for transition {trouble.index + 1}, from {from} to {to}.",
-    "Dancers in trouble: {listing(names)}",
-  ]
-
-  for detail in explanation.details.first_items(max_details) { lines.push("  {detail}") }
-  left_out = explanation.details.size - max_details
-  if left_out > 0 { lines.push("  And {left_out} more.") }
-  lines.join("\n")
+  "No safe plan {verdict} for transition {trouble.index + 1}, from {from} to {to}."
 }
 
-fn Scene.explain(self, obstacle: Obstacle) -> Explanation {
+fn roll_call(show: Show, obstacle: Obstacle) -> Text {
+  claim result.ends_with(listing(names_in_trouble(show, obstacle)))
+
+  "Dancers in trouble: {listing(names_in_trouble(show, obstacle))}"
+}
+
+fn names_in_trouble(show: Show, obstacle: Obstacle) -> List<Text> {
+  // Everyone in trouble is named, once and in the file's order, and nobody else is.
+  claim result == range_list(0, show.dancers.size)
+    .filter(dancer => obstacle.names(dancer))
+    .map(dancer => show.dancers[dancer].name)
+
+  named = Set.of(dancers_in(obstacle))
+  everyone = List.filled_by(show.dancers.size, dancer => dancer)
+  prove everyone == range_list(0, show.dancers.size)
+  everyone.filter(dancer => named.has(dancer)).map(dancer => show.dancers[dancer].name)
+}
+
+// This may have repeats.
+fn dancers_in(obstacle: Obstacle) -> List<Int> {
+  claim every dancer: Int { result.has(dancer) == obstacle.names(dancer) }
+
   match obstacle {
-    :crowded_start(pairs) => Explanation {
-      dancers: pairs.flat_map(((a, b)) => [a, b]),
-      details: pairs.map(((a, b)) => {
-        gap = @gap(geometry.distance(@transition.from[a], @transition.from[b]))
-        "{@placed(a)} and {@placed(b)} start {gap}."
-      }),
+    :crowded_start(pairs) | :crowded_spots(pairs, _) => pairs.flat_map(((a, b)) => [a, b])
+    :out_of_reach(found) => found.flat_map(shortage => shortage.in_trouble())
+    :unsolved(found) => found.flat_map(fault => fault.breach.dancers())
+  }
+}
+
+// A refusal always has someone to name.
+pub proof fn someone_is_named(show: Show, trouble: Trouble) {
+  require trouble.is_true_of(show)
+  claim any dancer in 0..show.dancers.size { trouble.obstacle.names(dancer) }
+
+  match trouble.obstacle {
+    :crowded_start(pairs) | :crowded_spots(pairs, _) => { prove trouble.obstacle.names(pairs[0].0) }
+    :out_of_reach(found) => {}
+    :unsolved(found) => match found[0].breach {
+      :too_fast(dancer) | :too_close(dancer, _) => { prove trouble.obstacle.names(dancer) }
     }
-    :crowded_spots(pairs, choices) => Explanation {
-      dancers: pairs.flat_map(((a, b)) => [a, b]),
-      details: pairs.map(((a, b)) => {
-        gap = @gap(geometry.distance(@transition.spots[choices[a]], @transition.spots[choices[b]]))
-        "{@name(a)} on {@spot(choices[a])} and {@name(b)} on {@spot(choices[b])} would be {gap}."
-      }),
-    }
-    :out_of_reach(found) => Explanation {
-      dancers: found.flat_map(shortage => shortage.in_trouble()),
-      details: found.flat_map(shortage => [@shortage_text(shortage), @miss_text(shortage.miss)]),
-    }
-    :unsolved(found) => Explanation {
-      dancers: found.flat_map(fault => fault.breach.dancers()),
-      details: found.map(fault => @fault_text(fault)),
-    }
+  }
+}
+
+fn Scene.details(self, obstacle: Obstacle) -> List<Text> {
+  match obstacle {
+    :crowded_start(pairs) => pairs.map(((a, b)) => {
+      gap = @gap(geometry.distance(@transition.from[a], @transition.from[b]))
+      "{@placed(a)} and {@placed(b)} start {gap}."
+    })
+    :crowded_spots(pairs, choices) => pairs.map(((a, b)) => {
+      gap = @gap(geometry.distance(@transition.spots[choices[a]], @transition.spots[choices[b]]))
+      "{@name(a)} on {@spot(choices[a])} and {@name(b)} on {@spot(choices[b])} would be {gap}."
+    })
+    :out_of_reach(found) =>
+      found.flat_map(shortage => [@shortage_text(shortage), @miss_text(shortage.miss)])
+    :unsolved(found) => found.map(fault => @fault_text(fault))
   }
 }
 
@@ -116,6 +151,11 @@ fn Scene.gap(self, distance: Int) -> Text {
 fn counts_text(counts: Int) -> Text { counts.with_noun("count", "counts") }
 
 fn listing(items: [Text]) -> Text {
+  claim if items.size == 1 { result == items[0] }
+  claim if items.size > 1 {
+    result == items[..items.size - 1].join(", ") + " and " + items[items.size - 1]
+  }
+
   [_, .., last] = items else return items.join("")
   "{items[..items.size - 1].join(", ")} and {last}"
 }

@@ -48,6 +48,16 @@ pub type Obstacle =
   // The search gave up, and its best try had these faults.
   | unsolved(faults: List<Fault>)
 
+pub spec fn Obstacle.names(self, dancer: Int) -> Bool {
+  match self {
+    :crowded_start(pairs) | :crowded_spots(pairs, _) => any pair in pairs {
+      dancer == pair.0 or dancer == pair.1
+    }
+    :out_of_reach(found) => any shortage in found { shortage.names(dancer) }
+    :unsolved(found) => any fault in found { fault.breach.names(dancer) }
+  }
+}
+
 // Whether the obstacle is really there. Each kind has someone to name.
 pub spec fn Obstacle.is_true_of(self, transition: Transition) -> Bool {
   least = transition.limits.distance

@@ -52,13 +52,6 @@ proof fn crossing_has_room(transition: Transition, frames: [Frame]) {
   plan.safe_count_has_room(limits, frames[0], frames[1])
   plan.safe_count_has_room(limits, frames[transition.counts - 1], last)
   pigeonhole(last, place => place, transition.spots)
-  if frames[0] != transition.from { room_is_shared(limits, frames[0], transition.from) }
-}
-
-proof fn room_is_shared(limits: Limits, frame: [Point], places: [Point]) {
-  require has_room(limits, frame)
-  require places.all_distinct(place => place), every place in places { frame.has(place) }
-  claim has_room(limits, places)
 }
 
 // The spot that's reached from each of the transition's places.
