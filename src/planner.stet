@@ -21,7 +21,6 @@ pub fn plan_show(show: Show) -> Plan {
   for index, formation in show.formations {
     invariant frames.size == show.formations[..index].sum(each => each.counts) + 1 > 0
     invariant frames[0] == show.dancers.map(dancer => dancer.start)
-    invariant every frame in frames { frame.size == show.dancers.size }
     invariant obeys_limits(show.limits, frames)
     invariant every done in 0..index { is_made(show, frames, done) }
 

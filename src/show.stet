@@ -5,10 +5,13 @@ pub const max_counts = 10_000
 
 pub type Counts = Int where 1 <= it <= max_counts
 
-pub data Dancer { name: Text, start: Point }
+// A line break in a name could pass for a row of a sheet.
+pub type Name = Text where not it.has('\n')
+
+pub data Dancer { name: Name, start: Point }
 
 // `counts` is the time for getting here from the formation before.
-pub data Formation { name: Text, counts: Counts, spots: List<Point> }
+pub data Formation { name: Name, counts: Counts, spots: List<Point> }
 
 // A rectangle, which includes its edges.
 pub data Stage { low: Point, high: Point } where low.x <= high.x and low.y <= high.y
@@ -17,7 +20,8 @@ pub data Stage { low: Point, high: Point } where low.x <= high.x and low.y <= hi
 pub data Limits { speed: Length, distance: Length, stage: Stage }
 
 pub data Show { limits: Limits, dancers: List<Dancer>, formations: List<Formation> }
-  where every formation in formations { formation.spots.size == dancers.size },
+  where dancers.size > 0,
+    every formation in formations { formation.spots.size == dancers.size },
     every dancer in dancers { limits.stage.has(dancer.start) },
     every formation in formations {
       every spot in formation.spots { limits.stage.has(spot) }
@@ -63,7 +67,12 @@ type Units = Decimal(3)
 pub fn read_coordinate(text: Str) -> Coordinate? { Coordinate.of((try Units.read(text)).units) }
 
 // Writes all three decimal places, so that a column lines up.
-pub fn column_text(thousandths: Int) -> Text { Units.units(thousandths).text() }
+pub fn column_text(thousandths: Int) -> Text {
+  claim result == fixed_point_text(thousandths, 3)
+  claim result.size > 0 and every byte in result.bytes { byte > ' ' }
+
+  Units.units(thousandths).text()
+}
 
 pub fn length_text(thousandths: Int) -> Text { column_text(thousandths).without_trailing_zeros() }
 
