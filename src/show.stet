@@ -1,4 +1,5 @@
 // What the choreographer asks for.
+import decimal
 import ./geometry { Coordinate, Length, Point, Step, is_no_longer_than, squared_distance }
 
 pub const max_counts = 10_000
@@ -47,9 +48,18 @@ pub fn Stage.has(self, point: Point) -> Bool {
   @low.x <= point.x <= @high.x and @low.y <= point.y <= @high.y
 }
 
+// Whether each edge has one of the points on it.
+pub spec fn Stage.is_touched_by(self, points: [Point]) -> Bool {
+  (any point in points { point.x == @low.x })
+    and (any point in points { point.x == @high.x })
+    and (any point in points { point.y == @low.y })
+    and any point in points { point.y == @high.y }
+}
+
 // Returns the smallest stage that has all the points.
 pub fn Stage.around(points: [Point]) -> Stage {
   require points.size > 0
+  claim result.is_touched_by(points) and every point in points { result.has(point) }
 
   var low = points[0], high = points[0]
   for point in points {
@@ -64,7 +74,11 @@ pub fn Stage.around(points: [Point]) -> Stage {
 
 type Units = Decimal(3)
 
-pub fn read_coordinate(text: Str) -> Coordinate? { Coordinate.of((try Units.read(text)).units) }
+pub fn read_coordinate(text: Str) -> Coordinate? {
+  claim if result is some(number) { decimal.read(text, 3) == number }
+
+  Coordinate.of((try Units.read(text)).units)
+}
 
 // Writes all three decimal places, so that a column lines up.
 pub fn column_text(thousandths: Int) -> Text {

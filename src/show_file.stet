@@ -1,7 +1,13 @@
 // Reads a show from the text format that README.md describes.
 import unicode
+import ./file_meaning {
+  Line, are_all_used, begins_with, describe, give_dancers, give_formations, lines_of, sets,
+  sets_stage, spell_ends, spells, spot_lines,
+}
 import ./geometry { Coordinate, Length, Point, max_length }
 import ./show { Counts, Dancer, Formation, Limits, Show, Stage, length_text, point_text }
+
+part proofs/show_file
 
 // `line` is none if the mistake is something that the file lacks.
 pub data Mistake { line: Int?, message: Text }
@@ -22,18 +28,33 @@ type Draft {
 }
 
 pub fn parse(text: Str) -> Show {
+  claim if succeeds { describe(split_up(text), result) }
+
+  lines = split_up(text)
   var draft = Draft {}
-  for index, line in text.trim_prefix("\u{feff}").lines() {
-    (content, _) = line.cut('#')
-    draft.add(content.words().list(), index + 1) catch e {
+  for index, words in lines {
+    draft.add(words, index + 1, proof_only(lines[..index])) catch e {
       fail Mistake { line: index + 1, message: e.message }
     }
   }
 
-  draft.finish()
+  draft.finish(proof_only(lines))
 }
 
-fn Draft.add(edit self, words: [Str], line: Int) {
+pub fn split_up(text: Str) -> List<Line> {
+  spec lines = text.trim_prefix("\u{feff}").lines()
+  claim result.size == lines.size
+    and every index, line in lines { result[index] == line.cut('#').0.word_list() }
+
+  text.trim_prefix("\u{feff}").lines().map(line => line.cut('#').0.words().list())
+}
+
+// `earlier` has the lines that have been added so far.
+fn Draft.add(edit self, words: Line, line: Int, earlier: ProofOnly<List<Line>>) {
+  proved require @is_from(earlier), @has_its_places()
+  claim if succeeds { @is_from(earlier + [words]) and @has_its_places() }
+
+  proof one_more_line(earlier, words)
   keyword = words.first() else return
   rest = words[1..]
   match keyword {
@@ -88,7 +109,10 @@ fn Draft.add_spot(edit self, words: [Str], line: Int) {
   @places.push((spot, line))
 }
 
-fn Draft.finish(self) -> Show {
+fn Draft.finish(self, lines: ProofOnly<List<Line>>) -> Show {
+  proved require @is_from(lines), @has_its_places()
+  claim if succeeds { describe(lines, result) }
+
   speed = @speed else fail missing("speed LENGTH")
   distance = @distance else fail missing("distance LENGTH")
   if @dancers.is_empty() { fail missing("dancer NAME at X Y") }
@@ -116,6 +140,12 @@ fn Draft.finish(self) -> Show {
 }
 
 fn read_stage(words: [Str]) -> Stage {
+  claim if succeeds {
+    words.size == 5
+      and spell_ends(words[0], words[3], result.low.x, result.high.x)
+      and spell_ends(words[1], words[4], result.low.y, result.high.y)
+  }
+
   [x1, y1, "to", x2, y2] = words else fail expected("stage X Y to X Y")
   Stage.around([read_point(x1, y1), read_point(x2, y2)])
 }
@@ -128,6 +158,8 @@ fn read_length(keyword: Str, words: [Str]) -> Length {
 fn read_point(x: Str, y: Str) -> Point { Point { x: read_number(x), y: read_number(y) } }
 
 fn read_number(word: Str) -> Coordinate {
+  claim if succeeds { spells(word, result) }
+
   show.read_coordinate(word) else {
     most = length_text(max_length)
     fail BadLine {
@@ -139,6 +171,8 @@ fn read_number(word: Str) -> Coordinate {
 fn read_counts(word: Str) -> Counts? { Counts.of(try word.to_int()) }
 
 fn read_name(words: [Str]) -> Text {
+  claim if succeeds { result == words.join(" ") }
+
   name = words.join(" ")
   if name.char_list().any(char => char.is_unsafe_to_print()) {
     fail BadLine { message: "a name can't have a control character" }

@@ -1,3 +1,5 @@
+import random
+
 const duet = """
   # Every kind of line
   speed 1.5
@@ -95,6 +97,26 @@ test "a missing line is named" {
 test "a coordinate reads back as it's written" (thousandths: Coordinate) {
   expect show.read_coordinate(show.column_text(thousandths)) == thousandths
   expect show.read_coordinate(length_text(thousandths)) == thousandths
+}
+
+test "a number may be spelled in any way that's exact" {
+  expect parse(duet.replace("1.25", each("+1.25", "01.250", "1.2500", "125e-2"))) == parse(duet)
+}
+
+// The claims would let a reader refuse everything. This keeps just the dancers in their order, and
+// the formations and spots in theirs.
+test "the kinds of line may be mixed in any order" (seed: u64) {
+  var rng = random.new(seed), text = ""
+  lines = duet.lines() + ["formation Bow in 1 count", "spot\t1 1#no space", "spot -5 -1"]
+  var kinds = [lines[0..1], lines[1..2], lines[2..3], lines[3..5], lines[5..7], lines[7..]]
+  for _ in lines {
+    kind = rng.choice(List.filled_by(6, kind => kind).filter(kind => not kinds[kind].is_empty()))
+      else panic("there's a line left")
+    text.add("{kinds[kind][0]}\n")
+    kinds[kind] = kinds[kind][1..]
+  }
+
+  expect parse(text) == parse(lines.join("\n"))
 }
 
 test "a damaged file is read or refused, with no panic" (position: u16, new_byte: u8?) {

@@ -25,9 +25,6 @@ proof fn next_word(word: [u8], width: Int, rest: [u8]) {
   require is_word(word)
   claim ("  " + word.pad_start(width, ' ') + ("  " + rest)).word_list()
     == [word] + ("  " + rest).word_list()
-
-  spaces = max(width - word.char_count(), 0) + 2
-  first_word(spaces, word, "  " + rest)
 }
 
 proof fn three_words(count: [u8], x: [u8], y: [u8], widths: Widths, rest: [u8]) {
