@@ -53,20 +53,49 @@ pub spec fn is_fault_of(fault: Fault, limits: Limits, frames: [Frame]) -> Bool {
     and happens(fault.breach, limits, frames[fault.count - 1], frames[fault.count], 1)
 }
 
+// Whether everyone who breaks a limit, on any count, is named in one of the faults.
+pub spec fn leave_nobody_out(faults: [Fault], limits: Limits, frames: [Frame]) -> Bool {
+  every count in 1..frames.size {
+    every breach: Breach {
+      if happens(breach, limits, frames[count - 1], frames[count], 1) {
+        any fault in faults { fault.breach == breach }
+      }
+    }
+  }
+}
+
 // Returns each breach once, with the count on which it first happens.
 pub fn find(limits: Limits, frames: [Frame]) -> List<Fault> {
   require every frame in frames { frame.size == frames[0].size }
   claim result.is_empty()
     == every count in 1..frames.size { is_safe_count(limits, frames[count - 1], frames[count]) }
   claim every fault in result { is_fault_of(fault, limits, frames) }
+  claim leave_nobody_out(result, limits, frames)
 
   var faults = List<Fault>(), seen = Set<Breach>()
   for count in 1..frames.size {
     invariant faults.is_empty() == seen.is_empty()
     invariant every fault in faults { is_fault_of(fault, limits, frames) }
+    invariant every breach in seen {
+      any fault in faults { fault.breach == breach }
+    }
+
+    invariant every done in 1..count {
+      every breach: Breach {
+        if happens(breach, limits, frames[done - 1], frames[done], 1) { seen.has(breach) }
+      }
+    }
 
     spec was_safe = faults.is_empty()
-    for index, breach in breaches(limits, frames[count - 1], frames[count], 1) {
+    spec was_seen = seen
+    found = breaches(limits, frames[count - 1], frames[count], 1)
+    for index, breach in found {
+      invariant every each in seen {
+        any fault in faults { fault.breach == each }
+      }
+
+      invariant every each in was_seen { seen.has(each) }
+      invariant every each in found[..index] { seen.has(each) }
       invariant faults.is_empty() == (was_safe and index == 0)
 
       if seen.add(breach) { faults.push(Fault { count, breach }) }
@@ -80,19 +109,40 @@ pub fn find(limits: Limits, frames: [Frame]) -> List<Fault> {
 pub fn breaches(limits: Limits, before: [Point], after: [Point], counts: Int) -> List<Breach> {
   require before.size == after.size
   claim every breach in result { happens(breach, limits, before, after, counts) }
+  claim every breach: Breach {
+    if happens(breach, limits, before, after, counts) { result.has(breach) }
+  }
+
   claim if counts == 1 { result.is_empty() == is_safe_count(limits, before, after) }
 
   var found = List<Breach>()
   for dancer in 0..before.size {
-    invariant found.is_empty() == every done in 0..dancer {
-      is_no_longer_than(step_at(before, after, done), limits.speed * counts)
+    invariant every done in 0..dancer {
+      if happens(:too_fast(done), limits, before, after, counts) { found.has(:too_fast(done)) }
     }
 
     if not limits.can_reach(before[dancer], after[dancer], counts) { found.push(:too_fast(dancer)) }
   }
 
   pairs = close_pairs(limits.distance, before, after)
-  for (a, b) in pairs { found.push(:too_close(a, b)) }
+  spec speeding = found
+  for index, (a, b) in pairs {
+    invariant every breach in speeding { found.has(breach) }
+    invariant every pair in pairs[..index] { found.has(:too_close(pair.0, pair.1)) }
+
+    found.push(:too_close(a, b))
+  }
+
+  prove every breach: Breach {
+    if happens(breach, limits, before, after, counts) { found.has(breach) }
+  } by {
+    match breach {
+      :too_fast(dancer) => {}
+      :too_close(a, b) => {
+        prove is_listed(pairs, limits.distance, before, after, a, b) and pairs.has((a, b))
+      }
+    }
+  }
 
   prove pairs.is_empty() == every b in 0..before.size {
     every a in 0..b { not come_too_close(limits.distance, before, after, a, b) }

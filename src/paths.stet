@@ -2,7 +2,7 @@
 //
 // Paths begin as straight lines. If those aren't safe, each may bend half way, then at the
 // quarters, and so on down to every count, so dancers get no more bends than the search needs.
-import ./faults { Fault, is_fault_of }
+import ./faults { Fault, is_fault_of, leave_nobody_out }
 import ./geometry { Point }
 import ./nudge { Leg }
 import ./plan { Frame, is_on_stage, obeys_limits }
@@ -24,6 +24,7 @@ pub spec fn Attempt.is_honest(self, limits: Limits, from: Frame, counts: Counts)
     and @frames[0] == from
     and (every frame in @frames { frame.size == from.size })
     and @faults.is_empty() == obeys_limits(limits, @frames)
+    and leave_nobody_out(@faults, limits, @frames)
     and every fault in @faults { is_fault_of(fault, limits, @frames) }
 }
 

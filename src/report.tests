@@ -123,6 +123,14 @@ test "a later transition is named, and counted as the sheets would be" {
     """
 }
 
+test "when the search gives up, every pair that's in trouble is named" {
+  starts = List.filled_by(4, pair => "-0.5 {9 * pair + 1}, 0.5 {9 * pair + 1}").join(", ")
+  spots = List.filled_by(4, pair => "0 {9 * pair + 1}.5, 0 {9 * pair}.5").join(", ")
+  lines = message("{starts}, 50 0", [(1, "{spots}, 50 0"[..])]).lines()
+  expect lines[0].starts_with("No safe plan was found")
+  expect lines[1] == "Dancers in trouble: A, B, C, D, E, F, G and H"
+}
+
 test "a long report is cut short, but names everyone" {
   lines = message("0 0, 0 0, 0 0, 0 0, 0 0, 0 0", [(9, "0 0, 1 0, 2 0, 3 0, 4 0, 5 0")]).lines()
   expect lines.size == 13
