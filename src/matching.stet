@@ -179,8 +179,8 @@ fn Pairing.add_row(edit self, new_row: Int, cost: fn(Int, Int) -> Int?) {
 }
 
 // Shortens the chains to the open columns by way of `row`, which would leave the column `via`.
-// Returns the index in `open` of the nearest.
-fn Pairing.relax(
+// Returns the index in `open` of the nearest. A large company spends most of its time here.
+inline fn Pairing.relax(
   self,
   row: Int,
   distance: i128,
