@@ -13,6 +13,8 @@ pub data Point { x: Coordinate, y: Coordinate }
 pub data Step { from: Point, to: Point }
 
 pub fn squared_distance(a: Point, b: Point) -> Int {
+  claim result == square(a.x - b.x) + square(a.y - b.y)
+
   (a.x - b.x) * (a.x - b.x) + (a.y - b.y) * (a.y - b.y)
 }
 
