@@ -24,6 +24,7 @@ fn main() -> u8 {
   // Apart from --help, `run` is all that prints to standard output, and it's given what was read.
   claim never uses Stdout except [cli.read, cli.report, run]
   claim run.calls.size <= 1
+  claim every run returned exit_code { result == exit_code }
   claim before run(text) {
     any io.Reader.read_all returned bytes { text.bytes == bytes }
   }
@@ -54,7 +55,8 @@ fn run(text: Str) -> u8 {
   // With no plan, a refusal is printed, and it's made from a trouble that's true of that show.
   claim (result == no_safe_plan) == planner.plan_show failed _
   claim if result == no_safe_plan {
-    any report.trouble_text returned refusal { io.print_error(refusal) called }
+    io.write_stdout never called
+      and any report.trouble_text returned refusal { io.print_error(refusal) called }
   }
 
   claim before report.trouble_text(show, trouble) {

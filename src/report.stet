@@ -39,7 +39,7 @@ fn heading(show: Show, trouble: Trouble) -> Text {
 }
 
 fn roll_call(show: Show, obstacle: Obstacle) -> Text {
-  claim result.ends_with(listing(names_in_trouble(show, obstacle)))
+  claim result == "Dancers in trouble: " + listing(names_in_trouble(show, obstacle))
 
   "Dancers in trouble: {listing(names_in_trouble(show, obstacle))}"
 }
