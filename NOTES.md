@@ -17,7 +17,8 @@
 3. Everyone begins at their own starting place, and on a formation's last count each of its spots
    has exactly one dancer.
 4. Nobody is sent off the stage.
-5. The sheets show exactly the plan that was checked, with a place for every count.
+5. The sheets show exactly the plan that was checked, with a place for every count, and that plan
+   is for the numbers in the file.
 6. Without a safe plan for the whole show, no sheet is printed, and the message names the
    transition and the dancers in trouble.
 7. When spots are out of reach, everyone whom the refusal doesn't name could have a spot of their
@@ -28,7 +29,8 @@
 - Exactly the top speed, exactly the least distance and the very edge of the stage are all allowed.
 - A place on a sheet is a whole number of thousandths. So a slanting walk that needs the top speed
   to within about a thousandth on every count may be refused.
-- A number with a fourth decimal place is refused, and never rounded.
+- A number that isn't a whole number of thousandths is refused, and never rounded. Any exact
+  spelling will do, such as `1.2500` or `125e-2`.
 - A sheet's `step` is rounded down. Its `x` and `y` are exact.
 - A dancer who's already on a spot may be asked to step aside, or to take another.
 - Only the first transition in trouble is reported, as nobody's place is known after it. Starting

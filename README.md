@@ -67,20 +67,43 @@ more speed or a larger stage usually help.
 
 ## What's proved, and what's tested
 
-**Proved:** the test of two dancers' steps says that they're safe exactly when they're at least the
-least distance apart at every fraction of the count. The test of a step's length is exact too.
-
-**Checked on every run,** by a check that's proved to accept just the plans that keep these rules
-(src/plan.stet). Sheets can only be made from a plan that has passed it.
+**Proved of the sheets,** from the bytes that are read to the bytes that are printed:
+- The plan is for the file's own speed, distance, stage, dancers and formations, and no line of the
+  file is passed over. What a number's spelling means is left to the standard library.
 - No step is longer than the top speed.
-- No two dancers are ever closer than the least distance, on a count or between counts.
+- No two dancers are ever closer than the least distance, on a count or at any fraction of one.
 - Everyone begins at their starting place, and has a place on the stage for every count.
 - On a formation's last count, each of its spots has exactly one dancer.
+- Each sheet has its dancer's name, and then a row for every count, which begins with that count and
+  the plan's exact `x` and `y`.
+- Nothing is printed until the whole show has been planned, and for a show, the exit code is 0 just
+  when its sheets were written.
 
-It's also proved that no sheet is printed until the whole show has been planned.
+The plan also goes through one last check on every run (src/plan.stet). It's proved to accept just
+the plans that keep those rules, and the search is proved to find none that it would refuse.
 
-**Only tested:** reading the file, that the sheets show the plan's numbers, that the search finds a
-plan, and what a refusal says, including that no plan exists. The tests read the printed sheets back
-and judge them with code of their own, for random shows and for one of a thousand dancers. They
-read random refusals for spots out of reach too, and check that each line is true, that nobody is
-left out, and that two wings are reported just as each is alone.
+**Proved of a refusal:**
+- It comes with no sheets, gives the number of the transition in trouble, and names someone.
+- If it says that no safe plan **exists**, then no paths in whole thousandths can make that
+  transition, whoever took which spot before it.
+- It names just the dancers in the trouble that was found, once each and in the file's order.
+- Places that are found too close are so, and no such pair is left out.
+- In a shortage, the dancers and spots are just those that can reach each other, there are too few
+  of one, and the nearest miss is the nearest. The counts that a dancer needs are the fewest that
+  cover the distance at the top speed.
+- When spots are out of reach, everyone who isn't named could have a spot of their own in reach.
+- If the search gave up, its faults are those of one try, and nobody at fault in it is left out.
+
+The proofs stop at those findings. Putting them into the indented lines is only tested.
+
+**Only tested:**
+- That a good file is accepted, and what's said of a bad one.
+- That the search finds a plan, that it prefers the least walking, and that it ends without a panic.
+  Its arithmetic is checked as it runs, so an overflow would stop it before any sheet is printed.
+- A sheet's `step` column, and the formation and spot that are named beside it.
+- The formations' names in a refusal, which kind of trouble comes first, which side a shortage is
+  told from, and that two wings are reported just as each is alone.
+
+The tests read the sheets and refusals of random shows, from thousandths to the largest stage, and
+judge them with code of their own. That uses whole numbers, and finds the very instant when two
+dancers are nearest. A script judges the paths of a thousand dancers exactly too.
