@@ -46,6 +46,11 @@ test "reads a file from Windows" {
   expect parse("\u{feff}" + duet.replace("\n", "\r\n")) == parse(duet)
 }
 
+test "a comment can't hide the lines that a lone CR puts after it" {
+  bow = "# The end\rformation Bow in 4 counts\rspot 0 1\rspot 0 3\r"
+  expect mistake("{duet}\n{bow}") == "11: there's a line break in it that isn't LF or CR LF"
+}
+
 test "with no stage line, the stage just fits the places" {
   expect parse(duet.replace("stage", "#")).limits.stage
     == Stage { low: Point { x: -1000, y: 0 }, high: Point { x: 1250, y: 4001 } }
