@@ -124,6 +124,23 @@ test "the kinds of line may be mixed in any order" (seed: u64) {
   expect parse(text) == parse(lines.join("\n"))
 }
 
+// These are all of Unicode's line breaks. The claims can't see a line that's hidden in another.
+test "however its lines end, a file is read as it looks or is refused" (seed: u64) {
+  var rng = random.new(seed), text = ""
+  lines = duet.lines() + ["# The end", "formation Bow in 1 count", "spot 1 1", "spot -5 -1"]
+  odd_break = each("\r", "\u{b}", "\u{c}", "\u{85}", "\u{2028}", "\u{2029}")
+  odd_from = rng.below(lines.size)
+  odd_to = rng.between(odd_from, lines.size)
+  for index, line in lines {
+    comment = ["", " # a note"][rng.below(2)]
+    ending = if odd_from <= index <= odd_to { odd_break } else { ["\n", "\r\n"][rng.below(2)] }
+    text.add("{line}{comment}{ending}")
+  }
+
+  read = parse(text) catch _ { return }
+  expect read == parse(lines.join("\n"))
+}
+
 test "a damaged file is read or refused, with no panic" (position: u16, new_byte: u8?) {
   var bytes = copy duet.bytes
   index = Int(position) % bytes.size
