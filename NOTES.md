@@ -46,4 +46,6 @@
 - A show needs a dancer and a formation, and a speed and a distance above 0.
 - Dancers' names have to differ by more than case, but formations' names may repeat. No name can
   have a control character or a `#`, which begins a comment.
+- A line ends with LF or CR LF. Any other line break inside a line, such as a lone CR, is refused,
+  even in a comment.
 - The same file always gives the same sheets.

@@ -30,6 +30,7 @@ type Draft {
 pub fn parse(text: Str) -> Show {
   claim if succeeds { describe(split_up(text), result) }
 
+  check_line_breaks(text)
   lines = split_up(text)
   var draft = Draft {}
   for index, words in lines {
@@ -39,6 +40,18 @@ pub fn parse(text: Str) -> Show {
   }
 
   draft.finish(proof_only(lines))
+}
+
+// An editor may begin a new line at any of these. What follows would look like a line of its own,
+// but be read as part of a comment or a name.
+const other_line_breaks = ["\r", "\u{b}", "\u{c}", "\u{85}", "\u{2028}", "\u{2029}"]
+
+fn check_line_breaks(text: Str) {
+  for index, line in text.lines() {
+    if other_line_breaks.any(line_break => unicode.trim(line).contains(line_break)) {
+      fail Mistake { line: index + 1, message: "there's a line break in it that isn't LF or CR LF" }
+    }
+  }
 }
 
 pub fn split_up(text: Str) -> List<Line> {

@@ -51,6 +51,10 @@ test "a comment can't hide the lines that a lone CR puts after it" {
   expect mistake("{duet}\n{bow}") == "11: there's a line break in it that isn't LF or CR LF"
 }
 
+test "a stray line break at either end of a line hides nothing, and is allowed" {
+  expect parse(duet.replace("\n", each("\r\r\n", "\n\r", "\n\u{c}\n"))) == parse(duet)
+}
+
 test "with no stage line, the stage just fits the places" {
   expect parse(duet.replace("stage", "#")).limits.stage
     == Stage { low: Point { x: -1000, y: 0 }, high: Point { x: 1250, y: 4001 } }
