@@ -24,10 +24,13 @@ fn main() -> u8 {
   // Apart from --help, `run` is all that prints to standard output, and it's given what was read.
   claim never uses Stdout except [cli.read, cli.report, run]
   claim run.calls.size <= 1
-  claim every run returned exit_code { result == exit_code }
   claim before run(text) {
     any io.Reader.read_all returned bytes { text.bytes == bytes }
   }
+
+  // The exit code is `run`'s, and only --help can succeed without it.
+  claim every run returned exit_code { result == exit_code }
+  claim if result == 0 { run returned _ or cli.report called }
 
   options = cli.read<Options>("formations") catch e { return cli.report(e) }
   bytes = io.reader_or_stdin(options.file.path()).read_all() catch e {
