@@ -10,6 +10,17 @@
 - If naming a far spot's nearest dancer still leaves others short of a spot, who else is in trouble?
   Any one of those others would do, but none is more to blame. So all of them are named, which can
   be the whole company, as when two far spots have the same nearest dancer.
+- Are a far dancer and a far spot one shortage, or two? They're taken for one, as moving that dancer
+  to that spot would do. So with no stage line, and both `Ann at -35 6` and `spot 15 3.5` in the
+  octet, only Ann is named, and the spot comes up on the next run. Telling of both would also name
+  the spot's nearest dancer, who may have no part in it.
+- Should a move that the search gives up on be tried in fewer counts, with a hold for the rest? It
+  isn't. With speed 1, distance 1 and no stage line, a 10 by 10 block at that distance becomes 20 by
+  5 in 8 counts, but is refused in 1,000. Trying would make such dancers hurry and then wait, and
+  giving up would take longer.
+- Should the counts that a dancer "needs" allow for rounding to thousandths? They don't. At speed
+  0.5, a walk from (0, 0) to (5, 12) is said to need 26 counts, but is refused in 26 and planned in
+  27. Adding a count to every such walk would overstate it for those that do fit.
 
 ## What must always hold
 1. Nobody is asked to move faster than the top speed.

@@ -49,7 +49,8 @@ be far enough apart on both counts, but not between them:
       In the best try, Ann from (-0.5, 0) and Mary Jo from (0.5, 0) come too close between counts 0 and 1.
 
 If spots are out of reach, the refusal tells of each shortage and its nearest miss. Everyone whom it
-doesn't name could have a spot of their own in reach.
+doesn't name could have a spot of their own in reach. A far dancer and a far spot can count as one
+shortage, so you may only hear of the spot once you've moved the dancer.
 
 The exit code is 0 with sheets, 1 with no safe plan, 2 for a mistake in the file or the command, and
 3 if the sheets couldn't be written.
@@ -62,8 +63,10 @@ every count, while those who come too close are pushed apart. If that fails, the
 try other spots. A thousand dancers take a few seconds for each transition, and longer to give up.
 
 "No safe plan **exists**" means that places are too close together or out of reach. "No safe plan
-**was found**" means that the search gave up, and it can miss a plan that's very tight. More counts,
-more speed or a larger stage usually help.
+**was found**" means that the search gave up, and there may be a plan all the same. It misses most
+when dancers stand at exactly the least distance against the stage's edge, which is where a file
+with no `stage` line puts them. So try a larger stage or slightly wider spacing first. More counts
+or more speed usually help too, but a move that's planned in a few counts can be refused in many.
 
 ## What's proved, and what's tested
 
@@ -98,11 +101,12 @@ The proofs stop at those findings. Putting them into the indented lines is only 
 
 **Only tested:**
 - That a good file is accepted, and what's said of a bad one.
+- That an odd line break, such as a lone CR, can't hide a line. The proofs only know LF and CR LF.
 - That the search finds a plan, that it prefers the least walking, and that it ends without a panic.
   Its arithmetic is checked as it runs, so an overflow would stop it before any sheet is printed.
 - A sheet's `step` column, and the formation and spot that are named beside it.
-- The formations' names in a refusal, which kind of trouble comes first, which side a shortage is
-  told from, and that two wings are reported just as each is alone.
+- The formations' names in a refusal, which transition and which kind of trouble come first, which
+  side a shortage is told from, and that two wings are reported just as each is alone.
 
 The tests read the sheets and refusals of random shows, from thousandths to the largest stage, and
 judge them with code of their own. That uses whole numbers, and finds the very instant when two
