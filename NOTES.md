@@ -1,26 +1,12 @@
 # Notes
 
 ## Open questions
-- The spec gives no stage size, but a detour mustn't lead into the pit. So the file may give a
-  stage. If it doesn't, nobody leaves the smallest rectangle around the places in the file.
-- The spec doesn't say whether a formation may have spare spots, or too few. Either is taken for a
-  slip of the pen, and refused.
-- The spec gives no ranges. Exact arithmetic and a row for every count need some, so a length is at
-  most 100,000 with three decimal places, and a transition is at most 10,000 counts.
-- If naming a far spot's nearest dancer still leaves others short of a spot, who else is in trouble?
-  Any one of those others would do, but none is more to blame. So all of them are named, which can
-  be the whole company, as when two far spots have the same nearest dancer.
-- Are a far dancer and a far spot one shortage, or two? They're taken for one, as moving that dancer
-  to that spot would do. So with no stage line, and both `Ann at -35 6` and `spot 15 3.5` in the
-  octet, only Ann is named, and the spot comes up on the next run. Telling of both would also name
-  the spot's nearest dancer, who may have no part in it.
-- Should a move that the search gives up on be tried in fewer counts, with a hold for the rest? It
-  isn't. With speed 1, distance 1 and no stage line, a 10 by 10 block at that distance becomes 20 by
-  5 in 8 counts, but is refused in 1,000. Trying would make such dancers hurry and then wait, and
-  giving up would take longer.
-- Should the counts that a dancer "needs" allow for rounding to thousandths? They don't. At speed
-  0.5, a walk from (0, 0) to (5, 12) is said to need 26 counts, but is refused in 26 and planned in
-  27. Adding a count to every such walk would overstate it for those that do fit.
+- Which transition is named if a kept spot can only be reached by way of an earlier move that the
+  search can't make safe? The kept spot's, as the show cut off before it has a plan. But the lines
+  tell of that earlier move, with its own counts, since reach isn't what's wrong.
+- Must a refusal say "exists" whenever no earlier choice would help? That can take trying every
+  choice, so it's said in the cases that README.md lists. Other shortages get "was found", as when
+  two soloists both need the same earlier spot.
 
 ## What must always hold
 1. Nobody is asked to move faster than the top speed.
@@ -33,8 +19,13 @@
 6. Without a safe plan for the whole show, no sheet is printed, and the message names the
    transition and the dancers in trouble.
 7. When spots are out of reach, everyone whom the refusal doesn't name could have a spot of their
-   own in reach.
+   own that they may take, in reach.
 8. Every line of a refusal is true.
+9. On a formation's last count, each kept spot has the dancer it's kept for, or a member of its
+   group.
+10. "No safe plan exists" is never said of a show that has one.
+11. If spots are kept for just one dancer, a show is never refused for reach when its spots can be
+    shared out with every walk in reach.
 
 ## Other rules
 - Exactly the top speed, exactly the least distance and the very edge of the stage are all allowed.
@@ -44,8 +35,11 @@
   spelling will do, such as `1.2500` or `125e-2`.
 - A sheet's `step` is rounded down. Its `x` and `y` are exact.
 - A dancer who's already on a spot may be asked to step aside, or to take another.
-- Only the first transition in trouble is reported, as nobody's place is known after it. Starting
-  places that are too close count as trouble in transition 1.
+- A refusal names the first transition at which the show, cut off there, couldn't be planned.
+  Starting places that are too close count as trouble in transition 1.
+- A shortage after the first transition is told from where the best try left the dancers.
+- A move that the search gives up on isn't tried in fewer counts.
+- The counts that a dancer "needs" don't allow for rounding to thousandths.
 - A refusal gives one kind of trouble. Starting places that are too close come before spots that
   are out of reach, and those come before spots that are too close.
 - A refusal names every dancer in trouble, once each and in the file's order. It gives at most ten
@@ -54,9 +48,14 @@
   order of their first dancers. A dancer who can reach no spot is a shortage of their own.
 - A shortage is told as dancers who can reach too few spots, or as spots that too few dancers can
   reach if that's the smaller group. So a far spot names just its nearest dancer, if that's enough.
+  If it isn't, all who are still short of a spot are named.
+- A length is at most 100,000, and a transition is at most 10,000 counts.
 - A show needs a dancer and a formation, and a speed and a distance above 0.
-- Dancers' names have to differ by more than case, but formations' names may repeat. No name can
-  have a control character or a `#`, which begins a comment.
+- The names of dancers and groups all have to differ by more than case, and the later line of two
+  is the mistake. Formations' names may repeat. No name can have a control character or a `#`, which
+  begins a comment.
+- Other lines may come between a `group` and its `member` lines. A group needn't have a spot.
+- A message spells a dancer's or a group's name as it was declared.
 - A line ends with LF or CR LF. Any other line break inside a line, such as a lone CR, is refused,
   even in a comment.
 - The same file always gives the same sheets.
