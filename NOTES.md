@@ -55,7 +55,7 @@
   is the mistake. Formations' names may repeat. No name can have a control character or a `#`, which
   begins a comment.
 - Other lines may come between a `group` and its `member` lines. A group needn't have a spot.
-- A message spells a dancer's or a group's name as it was declared.
+- A refusal spells a dancer's or a group's name as it was declared.
 - A line ends with LF or CR LF. Any other line break inside a line, such as a lone CR, is refused,
   even in a comment.
 - The same file always gives the same sheets.

@@ -37,7 +37,9 @@ pub spec fn spot_lines(lines: [Line], formations: Int) -> List<Line> {
 
 pub spec fn are_all_used(lines: [Line]) -> Bool {
   spot_lines(lines, 0).is_empty() and every line in lines {
-    line.is_empty() or line[0] is "speed" | "distance" | "stage" | "dancer" | "formation" | "spot"
+    line.is_empty()
+      or line[0] is "speed" | "distance" | "stage" | "dancer" | "group" | "member" | "formation"
+        | "spot"
   }
 }
 

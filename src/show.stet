@@ -14,6 +14,11 @@ pub data Dancer { name: Name, start: Point }
 // `counts` is the time for getting here from the formation before.
 pub data Formation { name: Name, counts: Counts, spots: List<Point> }
 
+// Someone for whom a spot can be kept. Dancers go by their indexes in the show.
+pub data Keeper { name: Text, who: Who }
+
+pub type Who = dancer(Int) | group(Set<Int>)
+
 // A rectangle, which includes its edges.
 pub data Stage { low: Point, high: Point } where low.x <= high.x and low.y <= high.y
 

@@ -5,6 +5,7 @@ import ./file_meaning {
   sets_stage, spell_ends, spells, spot_lines,
 }
 import ./geometry { Coordinate, Length, Point, max_length }
+import ./roster { Group, Mention, Roster }
 import ./show { Counts, Dancer, Formation, Limits, Show, Stage, length_text, point_text }
 
 part proofs/show_file
@@ -21,7 +22,8 @@ type Draft {
   distance: Length? = none,
   stage: Stage? = none,
   dancers: List<Dancer> = [],
-  name_keys: Set<Text> = Set(),
+  groups: List<Group> = [],
+  kinds_by_key: Map<Text, Text> = Map(),  // Whether each name is a "dancer" or a "group".
   formations: List<Formation> = [],
   formation_lines: List<Int> = [],
   places: List<(Point, Int)> = [],
@@ -75,10 +77,13 @@ fn Draft.add(edit self, words: Line, line: Int, earlier: ProofOnly<List<Line>>) 
     "distance" => set_once(edit @distance, keyword, read_length(keyword, rest))
     "stage" => set_once(edit @stage, keyword, read_stage(rest))
     "dancer" => @add_dancer(rest, line)
+    "group" => @add_group(rest, line)
+    "member" => @add_member(rest, line)
     "formation" => @add_formation(rest, line)
     "spot" => @add_spot(rest, line)
-    else => fail BadLine {
-      message: "expected speed, distance, stage, dancer, formation or spot, but found \"{keyword}\"",
+    else => {
+      keywords = "speed, distance, stage, dancer, group, member, formation or spot"
+      fail BadLine { message: "expected {keywords}, but found \"{keyword}\"" }
     }
   }
 }
@@ -92,12 +97,34 @@ fn Draft.add_dancer(edit self, words: [Str], line: Int) {
   [_, .., "at", x, y] = words else fail expected("dancer NAME at X Y")
   name = read_name(words[..words.size - 3])
   start = read_point(x, y)
-  if not @name_keys.add(unicode.name_key(name)) {
-    fail BadLine { message: "there's already a dancer called {name}" }
-  }
-
+  declare(edit @kinds_by_key, name, "dancer")
   @dancers.push(Dancer { name, start })
   @places.push((start, line))
+}
+
+fn Draft.add_group(edit self, words: [Str], line: Int) {
+  if words.is_empty() { fail expected("group NAME") }
+  name = read_name(words)
+  declare(edit @kinds_by_key, name, "group")
+  @groups.push(Group { title: Mention { name, line } })
+}
+
+fn declare(edit kinds_by_key: Map<Text, Text>, name: Str, kind: Str) {
+  key = unicode.name_key(name)
+  if kinds_by_key.get(key) is some(earlier) {
+    fail BadLine { message: "there's already a {earlier} called {name}" }
+  }
+
+  kinds_by_key[key] = kind
+}
+
+fn Draft.add_member(edit self, words: [Str], line: Int) {
+  if words.is_empty() { fail expected("member NAME") }
+  if @groups.is_empty() {
+    fail BadLine { message: "a member has to come after its group" }
+  }
+
+  @groups[@groups.size - 1].members.push(Mention { name: read_name(words), line })
 }
 
 fn Draft.add_formation(edit self, words: [Str], line: Int) {
@@ -149,6 +176,7 @@ fn Draft.finish(self, lines: ProofOnly<List<Line>>) -> Show {
     }
   }
 
+  _ = Roster(@dancers, @groups)
   Show { limits: Limits { speed, distance, stage }, dancers: @dancers, formations: @formations }
 }
 

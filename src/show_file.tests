@@ -62,7 +62,7 @@ test "with no stage line, the stage just fits the places" {
 
 test "a line of the wrong form is refused" {
   expect mistake_with("speed", "sped")
-    == `2: expected speed, distance, stage, dancer, formation or spot, but found "sped"`
+    == `2: expected speed, distance, stage, dancer, group, member, formation or spot, but found "sped"`
   expect mistake_with("1.5", "1.5 m") == `2: expected "speed LENGTH"`
   expect mistake_with(" to ", " ") == `4: expected "stage X Y to X Y"`
   expect mistake_with("Ann ", "") == `6: expected "dancer NAME at X Y"`
@@ -93,6 +93,28 @@ test "lines that don't make a show are refused" {
   expect mistake_with("dancer Ann", "#") == "8: Lean in has 2 spots for 1 dancer"
   expect mistake_with("4.001", "6.001") == "10: (0, 6.001) is off the stage"
   expect mistake_with("-1 0", "-6 0") == "6: (-6, 0) is off the stage"
+}
+
+test "a group may come before its dancers, and a dancer may be in several" {
+  expect mistake("group Reds\nmember ANN\n{duet}\nmember mary jo\ngroup Tall\nmember Ann")
+    == "no mistake"
+}
+
+// The first of these lines is line 11.
+fn mistake_after(lines: Str) -> Text { mistake("{duet}\n{lines.replace(", ", "\n")}") }
+
+test "a mistake in a group is refused" {
+  expect mistake_after("group") == `11: expected "group NAME"`
+  expect mistake_after("group Reds, member") == `12: expected "member NAME"`
+  expect mistake_after("group R\u{1b}") == "11: a name can't have a control character"
+  expect mistake_after("member Ann, group Reds") == "11: a member has to come after its group"
+  expect mistake_after("group Reds, member Zed") == "12: there's no dancer called Zed"
+  expect mistake_after("group A, member Ann, group B, member A") == "14: there's no dancer called A"
+  expect mistake_after("group Reds, member Ann, member ANN") == "13: ANN is already in Reds"
+  expect mistake_after("group Reds, group Tall, member Ann") == "11: Reds has no members"
+  expect mistake_after("group ann, member Ann") == "11: there's already a dancer called ann"
+  expect mistake_after("group A, member Ann, group a") == "13: there's already a group called a"
+  expect mistake("group ANN\n{duet}") == "7: there's already a group called Ann"
 }
 
 test "a missing line is named" {
