@@ -101,10 +101,11 @@ pub spec fn gives_formation(line: Line, name: Str, counts: Int) -> Bool {
   has_name(line, name) and parsed_int(line[line.size - 2]) == counts
 }
 
-// spot X Y
+// spot X Y, or spot X Y for NAME
 pub spec fn give_spots(given: [Line], spots: [Point]) -> Bool {
   given.size == spots.size and every index, spot in spots {
-    given[index].size == 3 and spell(given[index][1], given[index][2], spot)
+    (given[index].size == 3 or given[index].size > 4 and given[index][3] == "for")
+      and spell(given[index][1], given[index][2], spot)
   }
 }
 

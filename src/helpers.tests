@@ -19,8 +19,8 @@ pub fn show_text(limits: Str, starts: Str, formations: [(Int, Str)]) -> Text {
 }
 
 // Returns the refusal of such a show, whose speed and least distance are 1.
-pub fn message(starts: Str, formations: [(Int, Str)]) -> Text {
-  asked = show_file.parse(show_text("speed 1, distance 1", starts, formations))
+pub fn message(starts: Str, formations: [(Int, Str)], groups: Str = "") -> Text {
+  asked = show_file.parse(show_text("speed 1, distance 1, {groups}", starts, formations))
   _ = planner.plan_show(asked) catch trouble { return report.trouble_text(asked, trouble) }
   "no trouble"
 }

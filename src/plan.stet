@@ -1,6 +1,7 @@
 // The rules of a safe plan, and the one check that makes a Plan. Sheets are only made from a Plan,
 // and the search is proved to propose nothing that the check would refuse.
 import ./geometry { Point, Step, are_always_apart, are_too_close, is_no_longer_than, keep_apart }
+import ./permits { Keeper, Permits, may_take }
 import ./show { Limits, Show }
 
 part proofs/plan
@@ -58,7 +59,18 @@ pub spec fn is_made(show: Show, frames: [Frame], index: Int) -> Bool {
   require 0 <= index < show.formations.size
 
   arrival = show.formations[..index + 1].sum(each => each.counts)
-  0 <= arrival < frames.size and fills(frames[arrival], show.formations[index].spots)
+  0 <= arrival < frames.size
+    and fills(frames[arrival], show.formations[index].spots)
+    and honors(frames[arrival], show.formations[index].spots, show.keepers[index])
+}
+
+// Nobody is on a spot that they may not take.
+pub spec fn honors(frame: [Point], spots: [Point], keepers: [Keeper?]) -> Bool {
+  every dancer in 0..frame.size {
+    every spot in 0..spots.size {
+      frame[dancer] != spots[spot] or may_take(keepers, dancer, spot)
+    }
+  }
 }
 
 // Each spot has exactly one dancer, and each dancer is on a spot.
@@ -116,14 +128,30 @@ fn check_count(limits: Limits, before: [Point], after: [Point]) -> Bool {
 }
 
 fn check_formations(show: Show, frames: [Frame]) -> Bool {
+  proved require every frame in frames { frame.size == show.dancers.size }
   claim result == makes_formations(show, frames)
 
   var arrival = 0
-  for formation in show.formations {
+  for index, formation in show.formations {
     arrival += formation.counts
     frame = frames.get(arrival) else return false
     if not formation.spots.all(spot => frame.count(place => place == spot) == 1) { return false }
     if not frame.all(place => formation.spots.has(place)) { return false }
+    if not check_keepers(frame, formation.spots, show.keepers[index]) { return false }
+  }
+
+  true
+}
+
+fn check_keepers(frame: [Point], spots: [Point], keepers: [Keeper?]) -> Bool {
+  proved require frame.size == spots.size == keepers.size
+  claim result == honors(frame, spots, keepers)
+
+  permits = Permits(keepers)
+  for dancer in 0..frame.size {
+    for spot in 0..spots.size {
+      if not permits.allow(dancer, spot) and frame[dancer] == spots[spot] { return false }
+    }
   }
 
   true

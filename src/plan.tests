@@ -13,10 +13,10 @@ const trade = """
   """
 
 // Takes Ann's and Bo's places on each count, in thousandths.
-fn is_accepted(counts: [[Coordinate; 4]]) -> Bool {
+fn is_accepted(counts: [[Coordinate; 4]], file: Str = trade) -> Bool {
   frames: List<Frame> =
     counts.map(at => [Point { x: at[0], y: at[1] }, Point { x: at[2], y: at[3] }])
-  Plan.check(show_file.parse(trade), frames) is not none
+  Plan.check(show_file.parse(file), frames) is not none
 }
 
 test "a safe plan is accepted, whoever takes which spot" {
@@ -41,4 +41,10 @@ test "a plan with a wrong start, a missed spot or a wrong length is refused" {
   expect not is_accepted([[0, 0, 2000, 0], [0, 0, 2000, 0], [0, 0, 2001, 0]])
   expect not is_accepted([[0, 0, 2000, 0], [0, 0, 2000, 0]])
   expect not is_accepted([])
+}
+
+test "a plan with the wrong dancer on a kept spot is refused" {
+  file = "{trade} for {each("Ann", "Reds")}\ngroup Reds\nmember Ann"
+  expect not is_accepted([[0, 0, 2000, 0], [0, 0, 2000, 0], [0, 0, 2000, 0]], file)
+  expect is_accepted([[0, 0, 2000, 0], [1000, 1000, 1000, -1000], [2000, 0, 0, 0]], file)
 }

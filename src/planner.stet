@@ -1,14 +1,15 @@
-// Plans a whole show, a transition at a time. Every formation is full, so who takes which spot of
-// one makes no difference to whether the next can be reached.
+// Plans a whole show, a transition at a time.
 import ./geometry { Point }
+import ./permits { Permits }
 import ./plan { Frame, Plan, fills, is_made, obeys_limits }
 import ./show { Show }
 import ./transition { Obstacle, Transition }
 
 part proofs/planner
 
-// The first transition that has no plan. It leads to the formation at `index`.
-pub data Trouble { index: Int, transition: Transition, obstacle: Obstacle }
+// The first transition that has no plan. It leads to the formation at `index`. It's certain if no
+// other choice, here or earlier, would help.
+pub data Trouble { index: Int, transition: Transition, obstacle: Obstacle, is_certain: Bool }
 
 pub fn plan_show(show: Show) -> Plan {
   claim if succeeds { result.show == show }
@@ -28,10 +29,20 @@ pub fn plan_show(show: Show) -> Plan {
       limits: show.limits,
       from: frames[frames.size - 1],
       spots: formation.spots,
+      permits: Permits(show.keepers[index]),
       counts: formation.counts,
     }
 
-    solved = transition.solve() catch obstacle { fail Trouble { index, transition, obstacle } }
+    solved = transition.solve() catch obstacle {
+      is_certain = match obstacle {
+        :crowded_start(_) | :crowded_spots(_, _) => true
+        :out_of_reach(_) => index == 0 or transition.permits.are_open()
+        :unsolved(_) => false
+      }
+
+      fail Trouble { index, transition, obstacle, is_certain }
+    }
+
     frames.extend(solved[1..])
   }
 

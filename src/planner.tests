@@ -117,3 +117,9 @@ test "a long transition gets its retries too" {
   for place in block(16, 3) { text.add("spot {place}\n") }
   expect plan_show(show_file.parse(text)).frames.size == 1001
 }
+
+test "a kept spot goes to its dancer, or to the nearest of its group" {
+  limits = "speed 5, distance 1, group Reds, member A, member C"
+  found = planned(limits, "0 0, 4 0, 20 0", [(1, "4 3 for {each("a", "reds")}, 0 0, 20 0"[..])])
+  expect found.frames[1].map(point_text) == ["(4, 3)", "(0, 0)", "(20, 0)"]
+}

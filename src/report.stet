@@ -1,6 +1,7 @@
 // Tells the choreographer why there's no plan.
 import ./faults { Fault }
 import ./geometry
+import ./permits { Keeper }
 import ./planner { Trouble }
 import ./shortages { Miss, Shortage }
 import ./show { Show, length_text, point_text }
@@ -10,13 +11,20 @@ import ./transition { Obstacle, Transition }
 const max_details = 10
 
 // `start` is the count on which the transition begins.
-type Scene { show: read Show, transition: read Transition, start: Int }
+type Scene { show: read Show, transition: read Transition, keepers: [Keeper?], start: Int }
 
 pub fn trouble_text(show: Show, trouble: Trouble) -> Text {
   claim result.starts_with("{heading(show, trouble)}\n{roll_call(show, trouble.obstacle)}")
 
   start = show.formations[..trouble.index].sum(formation => formation.counts)
-  details = Scene { show, transition: trouble.transition, start }.details(trouble.obstacle)
+  scene = Scene {
+    show,
+    transition: trouble.transition,
+    keepers: show.keepers[trouble.index],
+    start,
+  }
+
+  details = scene.details(trouble.obstacle)
   var text = "{heading(show, trouble)}\n{roll_call(show, trouble.obstacle)}"
   for detail in details.first_items(max_details) { text.add("\n  {detail}") }
   left_out = details.size - max_details
@@ -26,13 +34,13 @@ pub fn trouble_text(show: Show, trouble: Trouble) -> Text {
 
 fn heading(show: Show, trouble: Trouble) -> Text {
   // It only says "exists" where `planner.no_plan_exists` applies.
-  claim if trouble.obstacle is :unsolved(_) {
+  claim if not trouble.is_certain {
     result.starts_with("No safe plan was found for transition {trouble.index + 1}, ")
   } else {
     result.starts_with("No safe plan exists for transition {trouble.index + 1}, ")
   }
 
-  verdict = if trouble.obstacle is :unsolved(_) { "was found" } else { "exists" }
+  verdict = if trouble.is_certain { "exists" } else { "was found" }
   from = if trouble.index == 0 { "the start" } else { show.formations[trouble.index - 1].name[..] }
   to = show.formations[trouble.index].name
   "No safe plan {verdict} for transition {trouble.index + 1}, from {from} to {to}."
@@ -110,7 +118,13 @@ fn Scene.shortage_text(self, shortage: Shortage) -> Text {
     }
   }
 
-  "{finding} in {counts_text(@transition.counts)}."
+  proviso = match kind {
+    _ if @transition.permits.are_open() => ""
+    :too_few_spots => ", of those that they may take"
+    :too_few_dancers => ", of those who may stand there"
+  }
+
+  "{finding} in {counts_text(@transition.counts)}{proviso}."
 }
 
 fn Scene.miss_text(self, miss: Miss) -> Text {
@@ -136,7 +150,10 @@ fn Scene.placed(self, dancer: Int) -> Text {
   "{@name(dancer)} from {point_text(@transition.from[dancer])}"
 }
 
-fn Scene.spot(self, spot: Int) -> Text { "spot {spot + 1} {point_text(@transition.spots[spot])}" }
+fn Scene.spot(self, spot: Int) -> Text {
+  kept = if @keepers[spot] is some(keeper) { " kept for {keeper.name}" } else { "" }
+  "spot {spot + 1} {point_text(@transition.spots[spot])}{kept}"
+}
 
 fn Scene.all_placed(self, dancers: [Int]) -> Text {
   listing(dancers.map(dancer => @placed(dancer)))
@@ -150,7 +167,7 @@ fn Scene.gap(self, distance: Int) -> Text {
 
 fn counts_text(counts: Int) -> Text { counts.with_noun("count", "counts") }
 
-fn listing(items: [Text]) -> Text {
+pub fn listing(items: [Text]) -> Text {
   claim if items.size == 1 { result == items[0] }
   claim if items.size > 1 {
     result == items[..items.size - 1].join(", ") + " and " + items[items.size - 1]

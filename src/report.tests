@@ -137,3 +137,22 @@ test "a long report is cut short, but names everyone" {
   expect lines[1] == "Dancers in trouble: A, B, C, D, E and F"
   expect lines[12] == "  And 5 more."
 }
+
+test "a dancer with a spot of their own is short, though they can reach another" {
+  expect message("0 0, 2 0", [(1, "1 0, 3 0 for A")]) == """
+    No safe plan exists for transition 1, from the start to F1.
+    Dancers in trouble: A
+      A from (0, 0) can reach no spot in 1 count, of those that they may take.
+      The nearest miss is A from (0, 0), who needs 3 counts to reach spot 2 (3, 0) kept for A.
+    """
+}
+
+test "the nearest miss for a group's spot is a member's" {
+  expect message("0 0, 1 0, 2 0", [(2, "0 1, 1 1, 4 0 for Reds")], "group Reds, member A, member B")
+    == """
+      No safe plan exists for transition 1, from the start to F1.
+      Dancers in trouble: B
+        Nobody can reach spot 3 (4, 0) kept for Reds in 2 counts, of those who may stand there.
+        The nearest miss is B from (1, 0), who needs 3 counts to reach spot 3 (4, 0) kept for Reds.
+      """
+}

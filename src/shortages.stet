@@ -29,7 +29,7 @@ pub type Kind =
   | too_few_dancers  // The spots can be reached only by the dancers.
 
 // `miss` is the shortest walk that would give these dancers another spot, or these spots another
-// dancer, were it in reach.
+// dancer, were it in reach. Throughout, a dancer only counts for a spot that they may take.
 pub data Shortage { kind: Kind, dancers: List<Int>, spots: List<Int>, miss: Miss }
 
 pub data Miss { dancer: Int, spot: Int }
@@ -52,6 +52,7 @@ pub spec fn Shortage.is_true_of(self, transition: Transition) -> Bool {
     and are_some_of(size, @spots)
     and 0 <= @miss.dancer < size
     and 0 <= @miss.spot < size
+    and transition.permits.allow(@miss.dancer, @miss.spot)
     and match @kind {
       :too_few_spots => @spots.size < @dancers.size
         and (every spot in 0..size {
@@ -83,7 +84,8 @@ pub spec fn are_some_of(size: Int, indexes: [Int]) -> Bool {
 }
 
 spec fn Miss.is_as_near(self, transition: Transition, dancer: Int, spot: Int) -> Bool {
-  squared_walk(transition, @dancer, @spot) <= squared_walk(transition, dancer, spot)
+  not transition.permits.allow(dancer, spot)
+    or squared_walk(transition, @dancer, @spot) <= squared_walk(transition, dancer, spot)
 }
 
 spec fn squared_walk(transition: Transition, dancer: Int, spot: Int) -> Int {
@@ -168,8 +170,9 @@ fn both_sides(transition: Transition) -> List<(Crowd, List<Vacancy>)> {
 
   // There are as many of each. The nearest go together, so each wing's are compared with its own.
   gaps = vacancies.map(vacancy => {
-    misses = everyone.map(dancer => nearest(transition, [dancer], vacancy.rows))
-    crowds.map(crowd => crowd.rows.map(dancer => gap(transition, misses[dancer])).min())
+    walks =
+      everyone.map(dancer => vacancy.rows.map(spot => gap(transition, Miss { dancer, spot })).min())
+    crowds.map(crowd => crowd.rows.filter_map(dancer => walks[dancer]).min())
   })
 
   partners = matching.cheapest(
@@ -231,7 +234,8 @@ fn of_vacancy(transition: Transition, vacancy: Vacancy, crowd: Crowd) -> Shortag
   Shortage { kind: :too_few_dancers, dancers: vacancy.columns, spots: vacancy.rows, miss }
 }
 
-// Returns the first of the shortest walks from one of the dancers to one of the spots.
+// Returns the first of the shortest walks from one of the dancers to one of the spots that they
+// may take.
 fn nearest(transition: Transition, dancers: [Int], spots: [Int]) -> Miss {
   claim dancers.has(result.dancer) and spots.has(result.spot)
   claim every dancer in dancers {
@@ -240,8 +244,9 @@ fn nearest(transition: Transition, dancers: [Int], spots: [Int]) -> Miss {
 
   dancers
       .flat_map(dancer => spots.map(spot => Miss { dancer, spot }))
+      .filter(miss => transition.permits.allow(miss.dancer, miss.spot))
       .min_by(miss => gap(transition, miss))
-    else panic("a shortage leaves somebody out of reach of some spot")
+    else panic("kept spots don't clash, so a shortage is one of reach")
 }
 
 fn gap(transition: Transition, miss: Miss) -> Int {

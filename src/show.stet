@@ -1,6 +1,7 @@
 // What the choreographer asks for.
 import decimal
 import ./geometry { Coordinate, Length, Point, Step, is_no_longer_than, squared_distance }
+import ./permits { Keeper }
 
 pub const max_counts = 10_000
 
@@ -14,19 +15,22 @@ pub data Dancer { name: Name, start: Point }
 // `counts` is the time for getting here from the formation before.
 pub data Formation { name: Name, counts: Counts, spots: List<Point> }
 
-// Someone for whom a spot can be kept. Dancers go by their indexes in the show.
-pub data Keeper { name: Text, who: Who }
-
-pub type Who = dancer(Int) | group(Set<Int>)
-
 // A rectangle, which includes its edges.
 pub data Stage { low: Point, high: Point } where low.x <= high.x and low.y <= high.y
 
 // `speed` is the longest step that anyone may take in one count.
 pub data Limits { speed: Length, distance: Length, stage: Stage }
 
-pub data Show { limits: Limits, dancers: List<Dancer>, formations: List<Formation> }
+// `keepers` says, for each formation, whom each of its spots is kept for.
+pub data Show {
+  limits: Limits,
+  dancers: List<Dancer>,
+  formations: List<Formation>,
+  keepers: List<List<Keeper?>>,
+}
   where dancers.size > 0,
+    keepers.size == formations.size,
+    every row in keepers { row.size == dancers.size },
     every formation in formations { formation.spots.size == dancers.size },
     every dancer in dancers { limits.stage.has(dancer.start) },
     every formation in formations {

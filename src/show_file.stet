@@ -5,6 +5,7 @@ import ./file_meaning {
   sets_stage, spell_ends, spells, spot_lines,
 }
 import ./geometry { Coordinate, Length, Point, max_length }
+import ./permits { Keeper }
 import ./roster { Group, Mention, Roster }
 import ./show { Counts, Dancer, Formation, Limits, Show, Stage, length_text, point_text }
 
@@ -26,6 +27,7 @@ type Draft {
   kinds_by_key: Map<Text, Text> = Map(),  // Whether each name is a "dancer" or a "group".
   formations: List<Formation> = [],
   formation_lines: List<Int> = [],
+  kept_for: List<List<Mention?>> = [],
   places: List<(Point, Int)> = [],
 }
 
@@ -136,17 +138,30 @@ fn Draft.add_formation(edit self, words: [Str], line: Int) {
 
   @formations.push(Formation { name, counts, spots: [] })
   @formation_lines.push(line)
+  @kept_for.push([])
 }
 
 fn Draft.add_spot(edit self, words: [Str], line: Int) {
-  [x, y] = words else fail expected("spot X Y")
+  [x, y, ..] = words else fail expected("spot X Y")
+  kept_for = read_kept_for(words[2..], line)
   if @formations.is_empty() {
     fail BadLine { message: "a spot has to come after its formation" }
   }
 
   spot = read_point(x, y)
   @formations[@formations.size - 1].spots.push(spot)
+  @kept_for[@kept_for.size - 1].push(kept_for)
   @places.push((spot, line))
+}
+
+// Takes the words after a spot's place.
+fn read_kept_for(words: [Str], line: Int) -> Mention? {
+  match words {
+    [] => none
+    ["for"] => fail expected("spot X Y for NAME")
+    ["for", ..] => Mention { name: read_name(words[1..]), line }
+    else => fail expected("spot X Y")
+  }
 }
 
 fn Draft.finish(self, lines: ProofOnly<List<Line>>) -> Show {
@@ -176,8 +191,23 @@ fn Draft.finish(self, lines: ProofOnly<List<Line>>) -> Show {
     }
   }
 
-  _ = Roster(@dancers, @groups)
-  Show { limits: Limits { speed, distance, stage }, dancers: @dancers, formations: @formations }
+  Show {
+    limits: Limits { speed, distance, stage },
+    dancers: @dancers,
+    formations: @formations,
+    keepers: @keepers(),
+  }
+}
+
+fn Draft.keepers(self) -> List<List<Keeper?>> {
+  roster = Roster(@dancers, @groups)
+  var keepers = List<List<Keeper?>>()
+  for index, names in @kept_for {
+    formation = Mention { name: @formations[index].name, line: @formation_lines[index] }
+    keepers.push(roster.keepers(formation, names))
+  }
+
+  keepers
 }
 
 fn read_stage(words: [Str]) -> Stage {

@@ -39,6 +39,7 @@ test "reads every kind of line" {
         spots: [Point { x: 0, y: 2000 }, Point { x: 0, y: 4001 }],
       },
     ],
+    keepers: [[none, none]],
   }
 }
 
@@ -115,6 +116,30 @@ test "a mistake in a group is refused" {
   expect mistake_after("group ann, member Ann") == "11: there's already a dancer called ann"
   expect mistake_after("group A, member Ann, group a") == "13: there's already a group called a"
   expect mistake("group ANN\n{duet}") == "7: there's already a group called Ann"
+}
+
+test "a spot is kept by a name in any case, which may be declared later" {
+  kept = duet.replace("0 2", "0 2 for MARY   jo").replace("4.001", "4.001 for all for one")
+  expect parse("{kept}\ngroup All for One\nmember ann\nmember Mary Jo").keepers == [
+    [
+      Keeper { name: "Mary Jo", who: :dancer(1) },
+      Keeper { name: "All for One", who: :group(Set.of([0, 1])) },
+    ],
+  ]
+}
+
+test "a spot can't be kept for nobody" {
+  expect mistake_with("0 2", "0 2 for") == `9: expected "spot X Y for NAME"`
+  expect mistake_with("0 2", "0 2 for Zed") == "9: there's no dancer or group called Zed"
+}
+
+test "kept spots that can't go to different dancers are refused" {
+  bow = "formation Bow in 1 count, spot 0 0 for ann, spot 1 1 for"
+  expect mistake_after("{bow} Ann")
+    == "11: Bow keeps spots 1 and 2 for Ann, but only Ann may take them"
+  expect mistake_after("{bow} Reds, group Reds, member Ann")
+    == "11: Bow keeps spots 1 and 2 for Ann and Reds, but only Ann may take them"
+  expect mistake_after("{bow} Reds, group Reds, member Ann, member Mary Jo") == "no mistake"
 }
 
 test "a missing line is named" {

@@ -4,6 +4,7 @@ import ./faults { Fault, come_too_close }
 import ./geometry { Point, Step, are_too_close, is_no_longer_than, max_length, squared_distance }
 import ./matching
 import ./paths { Attempt }
+import ./permits { Permits }
 import ./plan { Frame, fills, has_room, obeys_limits, step_at }
 import ./shortages { Shortage, are_some_of, is_crowd, places_the_unnamed }
 import ./show { Counts, Limits }
@@ -21,7 +22,13 @@ const max_work = 20_000_000
 // adds less than 5e16.
 type Penalty = Int where 0 <= it <= max_retries * 50_000_000_000_000_000
 
-pub data Transition { limits: Limits, from: Frame, spots: List<Point>, counts: Counts }
+pub data Transition {
+  limits: Limits,
+  from: Frame,
+  spots: List<Point>,
+  permits: Permits,
+  counts: Counts,
+}
   where from.size == spots.size,
     every place in from { limits.stage.has(place) },
     every spot in spots { limits.stage.has(spot) }
@@ -188,20 +195,21 @@ fn Transition.nearest_spots(self) -> List<Int> {
   }
 }
 
-// Returns none if the spot is out of reach, or there's no such dancer or spot.
+// Returns none if the spot is out of reach or not allowed, or there's no such dancer or spot.
 pub fn Transition.cost(self, dancer: Int, spot: Int) -> Int? {
   claim never panics
   claim (result is not none) == @reaches(dancer, spot)
   claim if result is some(cost) { 0 <= cost <= 8 * max_length * max_length }
 
   (from, to) = (try @from.get(dancer), try @spots.get(spot))
-  if not @limits.can_reach(from, to, @counts) { return none }
+  if not @limits.can_reach(from, to, @counts) or not @permits.allow(dancer, spot) { return none }
   squared_distance(from, to)
 }
 
-// Whether the spot is no further than the dancer can go at the top speed.
+// Whether the dancer may take the spot, and it's no further than they can go at the top speed.
 pub spec fn Transition.reaches(self, dancer: Int, spot: Int) -> Bool {
   0 <= dancer < @from.size
     and 0 <= spot < @spots.size
+    and @permits.allow(dancer, spot)
     and is_no_longer_than(Step { from: @from[dancer], to: @spots[spot] }, @limits.speed * @counts)
 }

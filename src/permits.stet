@@ -1,0 +1,61 @@
+// Who may take which spot of a formation.
+
+// Someone for whom a spot can be kept. Dancers go by their indexes in the show.
+pub data Keeper { name: Text, who: Who }
+
+pub type Who = dancer(Int) | group(Set<Int>)
+
+pub fn Keeper.includes(self, dancer: Int) -> Bool {
+  match @who {
+    :dancer(one) => one == dancer
+    :group(members) => members.has(dancer)
+  }
+}
+
+// `keepers` has an item for each spot, which is none for a plain one.
+pub spec fn may_take(keepers: [Keeper?], dancer: Int, spot: Int) -> Bool {
+  opaque
+  every index, keeper in keepers {
+    if keeper is some(kept) {
+      match kept.who {
+        :dancer(one) => (one == dancer) == (index == spot)
+        :group(members) => index != spot or members.has(dancer)
+      }
+    }
+  }
+}
+
+// `barred` has a row of spots for each dancer, or no rows if anyone may take any spot.
+pub data Permits { barred: List<List<Bool>> = [] }
+
+pub fn Permits.new(keepers: [Keeper?]) -> Permits {
+  claim result.are_for(keepers)
+
+  if keepers.all(keeper => keeper is none) { return Permits {} }
+  Permits { barred: List.filled_by(keepers.size, dancer => barred_spots(keepers, dancer)) }
+}
+
+fn barred_spots(keepers: [Keeper?], dancer: Int) -> List<Bool> {
+  claim result.size == keepers.size
+  claim every spot in 0..keepers.size { result[spot] != may_take(keepers, dancer, spot) }
+
+  spots = List.filled_by(keepers.size, spot => spot)
+  own = spots.filter(
+    spot => keepers[spot] is some(kept) and kept.who is :dancer(one) and one == dancer
+  )
+  spots.map(spot => {
+    own.any(other => other != spot) or keepers[spot] is some(kept) and not kept.includes(dancer)
+  })
+}
+
+pub spec fn Permits.are_for(self, keepers: [Keeper?]) -> Bool {
+  every dancer in 0..keepers.size {
+    every spot in 0..keepers.size { @allow(dancer, spot) == may_take(keepers, dancer, spot) }
+  }
+}
+
+pub fn Permits.allow(self, dancer: Int, spot: Int) -> Bool {
+  not (0 <= dancer < @barred.size and 0 <= spot < @barred[dancer].size and @barred[dancer][spot])
+}
+
+pub fn Permits.are_open(self) -> Bool { @barred.is_empty() }
