@@ -2,6 +2,7 @@
 import ./geometry { Point }
 import ./permits { Permits }
 import ./plan { Frame, Plan, fills, is_made, obeys_limits }
+import ./prospects
 import ./show { Show }
 import ./transition { Obstacle, Transition }
 
@@ -34,19 +35,35 @@ pub fn plan_show(show: Show) -> Plan {
     }
 
     solved = transition.solve() catch obstacle {
-      is_certain = match obstacle {
-        :crowded_start(_) | :crowded_spots(_, _) => true
-        :out_of_reach(_) => index == 0 or transition.permits.are_open()
-        :unsolved(_) => false
+      fail Trouble {
+        index,
+        transition,
+        obstacle,
+        is_certain: is_certain(show, index, transition, obstacle),
       }
-
-      fail Trouble { index, transition, obstacle, is_certain }
     }
 
     frames.extend(solved[1..])
   }
 
   Plan.check(show, frames) else panic("the search returned a plan that breaks a rule")
+}
+
+// Returns true only if no other choice in earlier formations would help.
+fn is_certain(show: Show, index: Int, transition: Transition, obstacle: Obstacle) -> Bool {
+  match obstacle {
+    :crowded_start(_) | :crowded_spots(_, _) => true
+    :out_of_reach(_) =>
+      transition.permits.are_open() or stops_anyone(transition) or prospects.rule_out(show, index)
+    :unsolved(_) => false
+  }
+}
+
+// Whether the transition would be ruled out with no spot kept. Every formation is full, so it then
+// makes no difference who stands where.
+fn stops_anyone(transition: Transition) -> Bool {
+  _ = Transition { ..transition, permits: Permits {} }.first_choices() catch _ { return true }
+  false
 }
 
 // Whether the transition is the show's, and has that obstacle.

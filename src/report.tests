@@ -156,3 +156,25 @@ test "the nearest miss for a group's spot is a member's" {
         The nearest miss is B from (1, 0), who needs 3 counts to reach spot 3 (4, 0) kept for Reds.
       """
 }
+
+test "no plan exists if a dancer can't get to their spot by any that they may take" {
+  formations: List<(Int, Str)> = [(2, "0 1, 1 1 for B"), (2, "1 2, 2.5 2 for A")]
+  expect message("0 0, 1 0", formations).lines()[..2]
+    == ["No safe plan exists for transition 2, from F1 to F2.", "Dancers in trouble: A"]
+}
+
+test "no plan exists if the spots couldn't be shared out even were none kept" {
+  // Everyone could get to every spot, but two places have just one between them.
+  formations: List<(Int, Str)> = [(20, "0 0, 2 0, 9 0"), (1, "1 0 for A, 8 0, 10 0")]
+  expect message("0 0, 2 0, 9 0", formations).starts_with("No safe plan exists for transition 2")
+}
+
+test "a shortage that an earlier choice could move isn't said to rule out every plan" {
+  // Either of A and B could get to their spot, but only by way of the same one.
+  formations: List<(Int, Str)> = [
+    (20, "0 0, 0 2, 3 0, 3 2 for D"),
+    (4, "6 0 for A, 6 2 for B, 0 0, 0 2"),
+  ]
+  expect message("0 0, 0 2, 3 0, 3 2", formations)
+    .starts_with("No safe plan was found for transition 2")
+}

@@ -105,17 +105,24 @@ pub fn Transition.solve(self) -> List<Frame> {
   claim if succeeds { @is_solved_by(result) }
   claim if fails obstacle { obstacle.is_true_of(self) }
 
+  best = @search(@first_choices())
+  if not best.faults.is_empty() { fail Obstacle.unsolved(best.faults) }
+  proof plan.safe_arrival_fills(@limits, best.frames[@counts - 1], best.frames[@counts], @spots)
+  best.frames
+}
+
+// Returns each dancer's spot for the first try, unless no try could succeed.
+pub fn Transition.first_choices(self) -> List<Int> {
+  claim if succeeds { @is_shared_out_by(result) }
+  claim if fails obstacle { obstacle.is_true_of(self) and obstacle is not :unsolved(_) }
+
   crowded = @crowded_pairs(@from)
   if not crowded.is_empty() { fail Obstacle.crowded_start(crowded) }
 
   choices = @nearest_spots()
   neighbors = @crowded_pairs(@places(choices))
   if not neighbors.is_empty() { fail Obstacle.crowded_spots(neighbors, choices) }
-
-  best = @search(choices)
-  if not best.faults.is_empty() { fail Obstacle.unsolved(best.faults) }
-  proof plan.safe_arrival_fills(@limits, best.frames[@counts - 1], best.frames[@counts], @spots)
-  best.frames
+  choices
 }
 
 // Returns the first safe attempt, or else the one with the fewest faults. After each failure, the
