@@ -13,9 +13,18 @@ pub data Asked {
   high: Int,
   starts: List<Place>,
   formations: List<(Int, List<Place>)>,
+  groups: List<List<Int>> = [],         // These are called G0, G1 and so on.
+  kept: Map<(Int, Int), Text> = Map(),  // The keys are a formation and a spot.
 }
 
-pub type Flaw = misprinted | wrong_start | missed_spot | off_stage | too_fast | too_close
+pub type Flaw =
+  | misprinted
+  | wrong_start
+  | missed_spot
+  | wrong_dancer
+  | off_stage
+  | too_fast
+  | too_close
 
 pub fn written(length: Int) -> Text {
   sign = if length < 0 { "-" } else { "" }
@@ -31,12 +40,39 @@ pub fn letter(dancer: Int) -> Text { "{Char(u8('A' + dancer))}" }
 pub fn Asked.file(self) -> Text {
   (low, high) = (written(@low), written(@high))
   limits = "speed {written(@speed)}, distance {written(@distance)}"
-  formations = @formations.map(((counts, spots)) => (counts, places_text(spots)))
+  formations = List.filled_by(@formations.size, index => {
+    (counts, spots) = @formations[index]
+    (
+      counts,
+      List
+        .filled_by(spots.size, spot => {
+          kept = if @kept.get((index, spot)) is some(name) { " for {name}" } else { "" }
+          places_text([spots[spot]]) + kept
+        })
+        .join(", "),
+    )
+  })
+
+  var groups = ""
+  for group, members in @groups {
+    groups.add(", group G{group}")
+    for member in members { groups.add(", member {letter(member)}") }
+  }
+
   show_text(
-    "{limits}, stage {low} {low} to {high} {high}",
+    "{limits}, stage {low} {low} to {high} {high}{groups}",
     places_text(@starts),
     formations.map(((counts, spots)) => (counts, spots[..])),
   )
+}
+
+pub fn Asked.may_take(self, formation: Int, dancer: Int, spot: Int) -> Bool {
+  for (index, own), name in @kept {
+    if index == formation and name == letter(dancer) { return spot == own }
+  }
+
+  name = @kept.get((formation, spot)) else return true
+  name[1..].to_int() is some(group) and @groups[group].has(dancer)
 }
 
 pub fn squared_gap(a: Place, b: Place) -> Int { (a.0 - b.0).pow(2) + (a.1 - b.1).pow(2) }
@@ -105,9 +141,13 @@ pub fn Asked.check_sheets(self, stdout: Str) {
   if paths.map(path => path[0]) != @starts { fail Flaw.wrong_start }
 
   var total = 0
-  for (counts, spots) in @formations {
+  for index, (counts, spots) in @formations {
     total += counts
     if paths.map(path => path[total]).sorted() != spots.sorted() { fail Flaw.missed_spot }
+    for dancer, path in paths {
+      spot = spots.find(path[total]) else fail Flaw.missed_spot
+      if not @may_take(index, dancer, spot) { fail Flaw.wrong_dancer }
+    }
   }
 
   for dancer, path in paths {
@@ -158,6 +198,17 @@ test "the judge allows every limit to be met, and catches a thousandth more" {
   expect Asked { ..asked, formations: [(1, [(63_000, 1000), (0, 1)])] }.check_sheets(
     dash
   ) fails :missed_spot
+}
+
+test "the judge sees who is on a kept spot" {
+  (name, is_right) = each(("A", true), ("B", false), ("G0", true), ("G1", false))
+  var asked = Asked { ..dash_asked(), groups: [[0], [1]] }
+  asked.kept[(0, 0)] = name
+  if is_right {
+    expect asked.check_sheets(dash) succeeds
+  } else {
+    expect asked.check_sheets(dash) fails :wrong_dancer
+  }
 }
 
 test "the judge reads every word of a sheet" {

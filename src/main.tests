@@ -2,7 +2,7 @@
 import random
 import server/scenarios { CommandResult, run_command, start_command }
 import ./helpers { show_text }
-import ./judge { Asked, Place }
+import ./judge { Asked, Place, letter }
 import ./refusal_judge { expect_true_refusal }
 
 fn solo() -> Text { show_text("speed 1, distance 1", "0 0", [(2, "1 0")]) }
@@ -104,6 +104,14 @@ fn random_show(edit rng: random.Rng, speed: Int, least_counts: Int, low: Int, hi
   Asked { speed, distance: 1000, low, high, starts, formations }
 }
 
+fn expect_safe(asked: Asked) {
+  with_tool(() => {
+    result = run_command("-", input: asked.file())
+    expect result.exit_code == 0
+    expect asked.check_sheets(result.stdout) succeeds
+  })
+}
+
 fn expect_safe_or_refused(asked: Asked) {
   with_tool(() => {
     result = run_command("-", input: asked.file())
@@ -127,12 +135,7 @@ test "a hurried show gets safe sheets, or none and the names of those in trouble
 test "a show with time and room to spare always gets safe sheets" (seed: u64) with scenarios {
   set_time_limit(120s)
   var rng = random.new(seed)
-  asked = random_show(edit rng, 1500, 6, -3000, 7000)
-  with_tool(() => {
-    result = run_command("-", input: asked.file())
-    expect result.exit_code == 0
-    expect asked.check_sheets(result.stdout) succeeds
-  })
+  expect_safe(random_show(edit rng, 1500, 6, -3000, 7000))
 }
 
 // On the smallest stage rounding decides everything, and on the largest, overflow might. Places
@@ -154,4 +157,42 @@ test "a show of any scale gets safe sheets, or is refused" (seed: u64) with scen
     starts: frames[0],
     formations: frames[1..].map(spots => (rng.between(1, 6), spots)),
   })
+}
+
+// Each dancer has to go where `to` says, whatever their order in the file.
+fn expect_crossing(seed: u64, take starts: List<Place>, counts: Int, to: fn(Place) -> Place) {
+  var rng = random.new(seed)
+  rng.shuffle(edit starts)
+  expect_safe(Asked {
+    speed: 750,
+    distance: 800,
+    low: -50_000,
+    high: 50_000,
+    starts,
+    formations: [(counts, starts.map(to))],
+    kept: Map.of_pairs(List.filled_by(starts.size, dancer => ((0, dancer), letter(dancer)))),
+  })
+}
+
+test "two dancers trade places, and so do two rows of eight" (seed: u64) with scenarios {
+  set_time_limit(120s)
+  rows = List.filled_by(each(2, 16), dancer => (dancer / 2 * 2000, dancer % 2 * 4000))
+  expect_crossing(seed, rows, 8, ((x, y)) => (x, 4000 - y))
+}
+
+test "a line of eight reverses" (seed: u64) with scenarios {
+  set_time_limit(120s)
+  expect_crossing(
+    seed,
+    List.filled_by(8, dancer => (dancer * 1000, 0)),
+    16,
+    ((x, y)) => (7000 - x, y),
+  )
+}
+
+test "a ring of twelve crosses to the opposite spots" (seed: u64) with scenarios {
+  set_time_limit(120s)
+  quarter: List<Place> = [(3000, 0), (2598, 1500), (1500, 2598)]
+  ring = quarter.flat_map(((x, y)) => [(x, y), (-y, x), (-x, -y), (y, -x)])
+  expect_crossing(seed, ring, 16, ((x, y)) => (-x, -y))
 }
