@@ -59,3 +59,22 @@ pub fn Permits.allow(self, dancer: Int, spot: Int) -> Bool {
 }
 
 pub fn Permits.are_open(self) -> Bool { @barred.is_empty() }
+
+// Returns what both allow, in a formation of `size` spots.
+pub fn Permits.within(self, other: Permits, size: Size) -> Permits {
+  claim every dancer in 0..size {
+    every spot in 0..size {
+      result.allow(dancer, spot) == (@allow(dancer, spot) and other.allow(dancer, spot))
+    }
+  }
+
+  Permits {
+    barred: List.filled_by(
+      size,
+      dancer => List.filled_by(
+        size,
+        spot => not (@allow(dancer, spot) and other.allow(dancer, spot)),
+      ),
+    ),
+  }
+}

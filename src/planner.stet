@@ -1,4 +1,6 @@
-// Plans a whole show, a transition at a time.
+// Plans a whole show, a transition at a time. Every formation is full, so who takes which spot of
+// one only matters later if there are kept spots to come.
+import ./casting { Casting }
 import ./geometry { Point }
 import ./permits { Permits }
 import ./plan { Frame, Plan, fills, is_made, obeys_limits }
@@ -8,9 +10,20 @@ import ./transition { Obstacle, Transition }
 
 part proofs/planner
 
-// The first transition that has no plan. It leads to the formation at `index`. It's certain if no
-// other choice, here or earlier, would help.
-pub data Trouble { index: Int, transition: Transition, obstacle: Obstacle, is_certain: Bool }
+// The show couldn't be planned as far as the formation at `index`, though it could up to the one
+// before. The best try met the obstacle on its way to the formation at `at`. That's the same one,
+// unless it gave up on an earlier move that would have brought the kept spots in reach.
+pub data Trouble {
+  index: Int,
+  at: Int,
+  transition: Transition,
+  obstacle: Obstacle,
+  is_certain: Bool = false,  // No other choice would help, here or earlier.
+}
+
+// What came of looking ahead. It's no help if there's nothing to look ahead to, or if its trouble
+// wouldn't explain why the last formation can't be made.
+type Outcome = planned(List<Frame>) | stuck(Trouble) | no_help
 
 pub fn plan_show(show: Show) -> Plan {
   claim if succeeds { result.show == show }
@@ -19,38 +32,87 @@ pub fn plan_show(show: Show) -> Plan {
   // Whatever the search finds passes the final check, so the panic below can't happen.
   claim Plan.check never returned none
 
-  var frames: List<Frame> = [show.dancers.map(dancer => dancer.start)]
-  for index, formation in show.formations {
-    invariant frames.size == show.formations[..index].sum(each => each.counts) + 1 > 0
-    invariant frames[0] == show.dancers.map(dancer => dancer.start)
-    invariant obeys_limits(show.limits, frames)
-    invariant every done in 0..index { is_made(show, frames, done) }
-
-    transition = Transition {
-      limits: show.limits,
-      from: frames[frames.size - 1],
-      spots: formation.spots,
-      permits: Permits(show.keepers[index]),
-      counts: formation.counts,
-    }
-
-    solved = transition.solve() catch obstacle {
-      fail Trouble {
-        index,
-        transition,
-        obstacle,
-        is_certain: is_certain(show, index, transition, obstacle),
-      }
-    }
-
-    frames.extend(solved[1..])
+  frames = find_frames(show) catch trouble {
+    fail Trouble { ..trouble, is_certain: is_certain(show, trouble) }
   }
 
   Plan.check(show, frames) else panic("the search returned a plan that breaks a rule")
 }
 
+// If the show can't be planned as a whole, this adds a formation at a time, and looks ahead to any
+// that it can't add. So it fails at just the formation where the show, cut off there, would.
+fn find_frames(show: Show) -> List<Frame> {
+  whole = look_ahead(show, show.formations.size)
+  if whole is :planned(found) { return found }
+
+  var frames = opening(show)
+  for index in 0..show.formations.size {
+    advance(show, index, none, edit frames) catch trouble {
+      if trouble.obstacle is :crowded_start(_) | :crowded_spots(_, _) { fail trouble }
+      outcome = if index + 1 == show.formations.size {
+        copy whole
+      } else {
+        look_ahead(show, index + 1)
+      }
+
+      match outcome {
+        :planned(found) => frames = found
+
+        // A shortage may only be there because nobody looked ahead.
+        :stuck(better) if trouble.obstacle is :out_of_reach(_) => fail better
+        :stuck(_) | :no_help => fail trouble
+      }
+    }
+  }
+
+  frames
+}
+
+// Plans the first `count` formations with all their kept spots in view.
+fn look_ahead(show: Show, count: Int) -> Outcome {
+  last_kept = show.keepers[..count].find_last_where(row => row.any(keeper => keeper is not none))
+    else return :no_help
+  casting = Casting(show, last_kept + 1)
+  frames = follow(show, count, casting.guide()) catch trouble {
+    is_telling = trouble.at == count - 1
+      or trouble.obstacle is :unsolved(_) and last_kept == count - 1 and casting.is_in_reach()
+    return if is_telling { :stuck(Trouble { ..trouble, index: count - 1 }) } else { :no_help }
+  }
+
+  :planned(frames)
+}
+
+fn follow(show: Show, count: Int, guide: [Permits]) -> List<Frame> {
+  var frames = opening(show)
+  for index in 0..count { advance(show, index, guide.get(index), edit frames) }
+  frames
+}
+
+fn opening(show: Show) -> List<Frame> { [show.dancers.map(dancer => dancer.start)] }
+
+// Adds the transition to the formation at `index`, with everyone on a spot that they're advised to.
+fn advance(show: Show, index: Int, advice: Permits?, edit frames: List<Frame>) {
+  formation = show.formations[index]
+  var permits = Permits(show.keepers[index])
+  if advice is some(advised) { permits = permits.within(advised, show.dancers.size) }
+  transition = Transition {
+    limits: show.limits,
+    from: frames[frames.size - 1],
+    spots: formation.spots,
+    permits,
+    counts: formation.counts,
+  }
+
+  solved = transition.solve() catch obstacle {
+    fail Trouble { index, at: index, transition, obstacle }
+  }
+
+  frames.extend(solved[1..])
+}
+
 // Returns true only if no other choice in earlier formations would help.
-fn is_certain(show: Show, index: Int, transition: Transition, obstacle: Obstacle) -> Bool {
+fn is_certain(show: Show, trouble: Trouble) -> Bool {
+  Trouble { index, transition, obstacle, .. } = trouble
   match obstacle {
     :crowded_start(_) | :crowded_spots(_, _) => true
     :out_of_reach(_) =>

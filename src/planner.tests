@@ -123,3 +123,19 @@ test "a kept spot goes to its dancer, or to the nearest of its group" {
   found = planned(limits, "0 0, 4 0, 20 0", [(1, "4 3 for {each("a", "reds")}, 0 0, 20 0"[..])])
   expect found.frames[1].map(point_text) == ["(4, 3)", "(0, 0)", "(20, 0)"]
 }
+
+test "a soloist works her way to her spot through the formations before" {
+  found = planned("speed 5, distance 1", "0 0, 4 0", [
+    (1, "4 3, 0 0"),
+    (1, "8 6, 0 0"),
+    (1, "12 9 for A, 0 0"),
+  ])
+  expect path(found, 0) == "(0, 0) (4, 3) (8, 6) (12, 9)"
+  expect path(found, 1) == "(4, 0) (0, 0) (0, 0) (0, 0)"
+}
+
+test "a little more walking now is preferred to a lot more later" {
+  found =
+    planned("speed 99, distance 0.1", "-0.1 0, 0.1 2", [(1, "-9 1, 9 1"), (1, "-9 2, 9 2 for A")])
+  expect path(found, 0) == "(-0.1, 0) (9, 1) (9, 2)"
+}

@@ -16,13 +16,8 @@ type Scene { show: read Show, transition: read Transition, keepers: [Keeper?], s
 pub fn trouble_text(show: Show, trouble: Trouble) -> Text {
   claim result.starts_with("{heading(show, trouble)}\n{roll_call(show, trouble.obstacle)}")
 
-  start = show.formations[..trouble.index].sum(formation => formation.counts)
-  scene = Scene {
-    show,
-    transition: trouble.transition,
-    keepers: show.keepers[trouble.index],
-    start,
-  }
+  start = show.formations[..trouble.at].sum(formation => formation.counts)
+  scene = Scene { show, transition: trouble.transition, keepers: show.keepers[trouble.at], start }
 
   details = scene.details(trouble.obstacle)
   var text = "{heading(show, trouble)}\n{roll_call(show, trouble.obstacle)}"

@@ -178,3 +178,25 @@ test "a shortage that an earlier choice could move isn't said to rule out every 
   expect message("0 0, 0 2, 3 0, 3 2", formations)
     .starts_with("No safe plan was found for transition 2")
 }
+
+test "a shortage is told from as near as a dancer can get, and spares one who can get there" {
+  formations: List<(Int, Str)> = [
+    (9, "0 0, 3 3, 20 0, 23 3"),
+    (1, "0 0, 4 3 for A, 20 0, 25 3 for C"),
+  ]
+  expect message("0 0, 3 3, 20 0, 23 3", formations) == """
+    No safe plan exists for transition 2, from F1 to F2.
+    Dancers in trouble: C
+      C from (23, 3) can reach no spot in 1 count, of those that they may take.
+      The nearest miss is C from (23, 3), who needs 2 counts to reach spot 4 (25, 3) kept for C.
+    """
+}
+
+test "if a spot is only in reach by an unsafe move, its transition is named and that move is told" {
+  // The stage is a line, so they can't pass.
+  expect message("0 0, 2 0", [(2, "0 0, 2 0"), (1, "0 0, 3 0 for A"), (1, "0 0, 3 0")]) == """
+    No safe plan was found for transition 2, from F1 to F2.
+    Dancers in trouble: A and B
+      In the best try, A from (0, 0) and B from (2, 0) come too close between counts 0 and 1.
+    """
+}

@@ -1,0 +1,158 @@
+// Chooses who takes which spot with several formations in view. It goes by reach and walking alone,
+// and only advises: each transition is still planned and checked by the show's own rules.
+import ./geometry { Point, squared_distance }
+import ./matching
+import ./permits { Permits }
+import ./show { Show, Stage }
+
+// On a large stage, squared distances are scaled down to this, so that their sums fit in an Int.
+const max_walk_cost = 10_000_000_000
+
+// This is square, with a row for each place before a transition, or for each dancer.
+type Costs = List<List<Int>>
+
+// A transition. Its places are the spots of the formation before, or the starting places. `spots`
+// has the spot that each dancer is cast for.
+type Move { permits: Permits, is_in_reach: List<List<Bool>>, costs: Costs, spots: List<Int> = [] }
+
+// Everyone is cast for spots that they may take, but a walk between them may be out of reach.
+pub type Casting { size: Size, moves: List<Move> }
+
+// Casts the first `count` formations.
+pub fn Casting.new(show: Show, count: Int) -> Casting {
+  size = show.dancers.size
+  places: List<List<Point>> = [show.dancers.map(dancer => dancer.start)]
+    + show.formations[..count].map(formation => formation.spots)
+  extent = Stage.around(places.flat_map(frame => frame))
+  longest = squared_distance(extent.low, extent.high)
+  unit = longest / max_walk_cost + 1
+
+  // One walk that's out of reach costs more than all the walking in the show.
+  too_far = (longest / unit + 1) * size * count
+  moves = List.filled_by(count, index => {
+    formation = show.formations[index]
+    is_in_reach = places[index].map(
+      from => formation.spots.map(to => show.limits.can_reach(from, to, formation.counts))
+    )
+
+    // A refusal tells of the last transition, so that's the best one to fall short in.
+    fine = if index == count - 1 { too_far } else { 4 * too_far }
+    costs = List.filled_by(size, place => List.filled_by(size, spot => {
+      walk = squared_distance(places[index][place], formation.spots[spot]) / unit
+      if is_in_reach[place][spot] { walk } else { walk + fine }
+    }))
+
+    Move { permits: Permits(show.keepers[index]), is_in_reach, costs }
+  })
+
+  var casting = Casting { size, moves }
+  casting.steer(List.filled_by(size, dancer => {
+    show.keepers[..count].any(
+      row => row.any(keeper => keeper is some(kept) and kept.includes(dancer))
+    )
+  }))
+
+  casting
+}
+
+pub fn Casting.is_in_reach(self) -> Bool {
+  for index, move in @moves {
+    for dancer, spot in move.spots {
+      if not move.is_in_reach[@place(index, dancer)][spot] { return false }
+    }
+  }
+
+  true
+}
+
+// Returns, for each formation but the last, the spots from which a dancer could follow this
+// casting's walks to the end. So dancers are still free to trade, if the rest of their walks allow.
+pub fn Casting.guide(self) -> List<Permits> {
+  var guide = List.filled(@moves.size, Permits {})
+  for index in reverse 1..@moves.size {
+    var barred = List.filled(@size, List.filled(@size, false))
+    for dancer in 0..@size {
+      for walker, spot in @moves[index].spots {
+        barred[dancer][@place(index, walker)] =
+          not (@moves[index].permits.allow(dancer, spot) and guide[index].allow(dancer, spot))
+      }
+    }
+
+    guide[index - 1] = Permits { barred }
+  }
+
+  guide.truncate(@moves.size - 1)
+  guide
+}
+
+// Where the dancer begins the move at `index`.
+fn Casting.place(self, index: Int, dancer: Int) -> Int {
+  if index == 0 { dancer } else { @moves[index - 1].spots[dancer] }
+}
+
+// Casts one formation after another. A dancer who has spots kept for them is also charged for what
+// a spot would cost the company later. With just one such dancer, that finds the cheapest casting.
+fn Casting.steer(edit self, is_featured: [Bool]) {
+  var outlooks: List<Costs> = List.filled(@moves.size, List.filled(@size, List.filled(@size, 0)))
+  for index in reverse 1..@moves.size {
+    extra = surcharges(@moves[index].costs)
+    for dancer in 0..@size {
+      if is_featured[dancer] {
+        outlooks[index - 1][dancer] = @moves[index].outlook(dancer, extra, outlooks[index][dancer])
+      }
+    }
+  }
+
+  for index, outlook in outlooks {
+    costs = List.filled_by(@size, dancer => {
+      walks = @moves[index].costs[@place(index, dancer)]
+      List.filled_by(@size, spot => walks[spot] + outlook[dancer][spot])
+    })
+
+    @moves[index].spots = cheapest(costs, @moves[index].permits)
+  }
+}
+
+// Returns the least that the dancer's way to the end adds to the cost, from each place. `later` has
+// the same from each spot.
+fn Move.outlook(self, dancer: Int, extra: Costs, later: [Int]) -> List<Int> {
+  allowed = List.filled_by(later.size, spot => spot).filter(spot => @permits.allow(dancer, spot))
+  extra.map(row => {
+    best = allowed.min_by(spot => row[spot] + later[spot]) else panic("kept spots don't clash")
+    row[best] + later[best]
+  })
+}
+
+// Returns, for each place and spot, how much more the cheapest pairing costs if it has to pair
+// them.
+fn surcharges(costs: Costs) -> Costs {
+  spots = cheapest(costs, Permits {})
+
+  // `chains[a][b]` is the least that it costs for dancers to move over, so as to free a and fill b.
+  // It's found by Floyd and Warshall's method.
+  var chains = costs
+  for place, own in spots {
+    chains[own] = costs[place].map(cost => cost - costs[place][own])
+  }
+
+  for via in 0..costs.size {
+    onward = copy chains[via]
+    for edit row in chains {
+      first = row[via]
+      for spot, rest in onward { row[spot] = min(row[spot], first + rest) }
+    }
+  }
+
+  List.filled_by(costs.size, place => {
+    own = spots[place]
+    List.filled_by(costs.size, spot => costs[place][spot] - costs[place][own] + chains[spot][own])
+  })
+}
+
+fn cheapest(costs: Costs, permits: Permits) -> List<Int> {
+  matching.cheapest(costs.size, (row, column) => {
+    if permits.allow(row, column) { try costs.get(row)?.get(column) } else { none }
+  }) catch _ {
+    panic("there's a pairing that's allowed")
+  }
+}
