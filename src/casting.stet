@@ -1,5 +1,6 @@
 // Chooses who takes which spot with several formations in view. It goes by reach and walking alone,
 // and only advises: each transition is still planned and checked by the show's own rules.
+import random
 import ./geometry { Point, squared_distance }
 import ./matching
 import ./permits { Permits }
@@ -7,6 +8,10 @@ import ./show { Show, Stage }
 
 // On a large stage, squared distances are scaled down to this, so that their sums fit in an Int.
 const max_walk_cost = 10_000_000_000
+
+// Trading stops after this many rounds, or this much work, which takes a few seconds.
+const max_rounds = 1000
+const max_work = 400_000_000
 
 // This is square, with a row for each place before a transition, or for each dancer.
 type Costs = List<List<Int>>
@@ -16,7 +21,7 @@ type Costs = List<List<Int>>
 type Move { permits: Permits, is_in_reach: List<List<Bool>>, costs: Costs, spots: List<Int> = [] }
 
 // Everyone is cast for spots that they may take, but a walk between them may be out of reach.
-pub type Casting { size: Size, moves: List<Move> }
+pub type Casting { size: Size, moves: List<Move>, too_far: Int, rng: random.Rng, work: Int = 0 }
 
 // Casts the first `count` formations.
 pub fn Casting.new(show: Show, count: Int) -> Casting {
@@ -45,13 +50,15 @@ pub fn Casting.new(show: Show, count: Int) -> Casting {
     Move { permits: Permits(show.keepers[index]), is_in_reach, costs }
   })
 
-  var casting = Casting { size, moves }
+  // The seed is fixed, so that a file always gives the same sheets.
+  var casting = Casting { size, moves, too_far, rng: random.new(1) }
   casting.steer(List.filled_by(size, dancer => {
     show.keepers[..count].any(
       row => row.any(keeper => keeper is some(kept) and kept.includes(dancer))
     )
   }))
 
+  casting.improve()
   casting
 }
 
@@ -147,6 +154,75 @@ fn surcharges(costs: Costs) -> Costs {
     own = spots[place]
     List.filled_by(costs.size, spot => costs[place][spot] - costs[place][own] + chains[spot][own])
   })
+}
+
+// Trades spots until every walk is in reach and no trade saves any walking. If it's stuck short of
+// that, the walks that are too long cost more and more, until something else gives. Should nothing
+// help, it goes back to where it first stuck.
+fn Casting.improve(edit self) {
+  var first_stuck: List<Move>? = none
+  for _ in 0..max_rounds {
+    if @trade_all() { continue }
+    if @is_in_reach() or @work > max_work { break }
+    if first_stuck is none { first_stuck = copy @moves }
+    @raise_fines()
+  }
+
+  if not @is_in_reach() and first_stuck is some(moves) { @moves = moves }
+}
+
+fn Casting.raise_fines(edit self) {
+  for index in 0..@moves.size {
+    for dancer in 0..@size {
+      (place, spot) = (@place(index, dancer), @moves[index].spots[dancer])
+      if not @moves[index].is_in_reach[place][spot] {
+        fine = @rng.below(4 * @too_far)
+        for other in 0..@size {
+          if not @moves[index].is_in_reach[place][other] {
+            @moves[index].costs[place][other] += fine
+          }
+
+          if not @moves[index].is_in_reach[other][spot] { @moves[index].costs[other][spot] += fine }
+        }
+      }
+    }
+  }
+}
+
+// From each formation, this tries trades of it alone, of all that follow, and of a stretch between
+// those. Returns whether any helped.
+fn Casting.trade_all(edit self) -> Bool {
+  end = @moves.size - 1
+  var has_helped = false
+  for first in 0..=end {
+    for last in Set.of([first, @rng.between(first, end), end]) {
+      if @work <= max_work and @trade(first, last) { has_helped = true }
+    }
+  }
+
+  has_helped
+}
+
+// Each dancer has a route through the formations from `first` to `last`. This shares those routes
+// out again at the least cost of joining and leaving them, and returns whether that's any less.
+fn Casting.trade(edit self, first: Int, last: Int) -> Bool {
+  @work += @size * @size * (@size / 8 + last - first + 1) + 100
+  costs = List.filled_by(@size, dancer => List.filled_by(@size, route => {
+    joining = @moves[first].costs[@place(first, dancer)][@moves[first].spots[route]]
+    next = @moves.get(last + 1) else return joining
+    joining + next.costs[@moves[last].spots[route]][next.spots[dancer]]
+  }))
+
+  barred = List.filled_by(@size, dancer => List.filled_by(@size, route => {
+    @moves[first..=last].any(move => not move.permits.allow(dancer, move.spots[route]))
+  }))
+
+  routes = cheapest(costs, Permits { barred })
+  var saved = i128(0)
+  for dancer, route in routes { saved += costs[dancer][dancer] - costs[dancer][route] }
+  if saved == 0 { return false }
+  for edit move in @moves[first..=last] { move.spots = routes.map(route => move.spots[route]) }
+  true
 }
 
 fn cheapest(costs: Costs, permits: Permits) -> List<Int> {

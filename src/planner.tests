@@ -134,6 +134,16 @@ test "a soloist works her way to her spot through the formations before" {
   expect path(found, 1) == "(4, 0) (0, 0) (0, 0) (0, 0)"
 }
 
+test "so do the members of groups" {
+  groups = "group Reds, member A, member C, group Tall, member A, member B"
+  found = planned("speed 5, distance 1, {groups}", "0 0, 4 0, 20 0, 24 0", [
+    (1, "4 3, 0 0, 24 3, 20 0"),
+    (1, "8 6 for Reds, 0 0 for Tall, 28 6 for Reds, 20 0"),
+  ])
+  expect found.frames[1].map(point_text) == ["(4, 3)", "(0, 0)", "(24, 3)", "(20, 0)"]
+  expect found.frames[2].map(point_text) == ["(8, 6)", "(0, 0)", "(28, 6)", "(20, 0)"]
+}
+
 test "a little more walking now is preferred to a lot more later" {
   found =
     planned("speed 99, distance 0.1", "-0.1 0, 0.1 2", [(1, "-9 1, 9 1"), (1, "-9 2, 9 2 for A")])
