@@ -62,6 +62,8 @@ pub fn Casting.new(show: Show, count: Int) -> Casting {
   casting
 }
 
+pub fn Casting.count(self) -> Int { @moves.size }
+
 pub fn Casting.is_in_reach(self) -> Bool {
   for index, move in @moves {
     for dancer, spot in move.spots {
@@ -90,6 +92,18 @@ pub fn Casting.guide(self) -> List<Permits> {
 
   guide.truncate(@moves.size - 1)
   guide
+}
+
+// Makes the walks from these places cost more in the move at `index`, and casts again.
+pub fn Casting.avoid(edit self, index: Int, places: [Int]) {
+  for dancer in 0..@size {
+    (place, spot) = (@place(index, dancer), @moves[index].spots[dancer])
+    if places.has(place) {
+      @moves[index].costs[place][spot] += @rng.below(@too_far / @size / @moves.size)
+    }
+  }
+
+  @improve()
 }
 
 // Where the dancer begins the move at `index`.

@@ -10,6 +10,12 @@ import ./transition { Obstacle, Transition }
 
 part proofs/planner
 
+// If the first casting has no safe paths, up to this many more are tried.
+const max_recasts = 150
+
+// That also stops once the search has tested this many steps, three times what one transition may.
+const max_work = 60_000_000
+
 // The show couldn't be planned as far as the formation at `index`, though it could up to the one
 // before. The best try met the obstacle on its way to the formation at `at`. That's the same one,
 // unless it gave up on an earlier move that would have brought the kept spots in reach.
@@ -45,9 +51,9 @@ fn find_frames(show: Show) -> List<Frame> {
   whole = look_ahead(show, show.formations.size)
   if whole is :planned(found) { return found }
 
-  var frames = opening(show)
+  var frames = opening(show), work = 0
   for index in 0..show.formations.size {
-    advance(show, index, none, edit frames) catch trouble {
+    advance(show, index, none, edit frames, edit work) catch trouble {
       if trouble.obstacle is :crowded_start(_) | :crowded_spots(_, _) { fail trouble }
       outcome = if index + 1 == show.formations.size {
         copy whole
@@ -73,25 +79,71 @@ fn look_ahead(show: Show, count: Int) -> Outcome {
   last_kept = show.keepers[..count].find_last_where(row => row.any(keeper => keeper is not none))
     else return :no_help
   casting = Casting(show, last_kept + 1)
-  frames = follow(show, count, casting.guide()) catch trouble {
-    is_telling = trouble.at == count - 1
-      or trouble.obstacle is :unsolved(_) and last_kept == count - 1 and casting.is_in_reach()
+  var work = 0
+  frames = follow(show, count, casting.guide(), edit work) catch trouble {
+    is_unsafe = trouble.obstacle is :unsolved(_) and casting.is_in_reach()
+    if is_unsafe and recast(show, count, casting, trouble, edit work) is some(found) {
+      return :planned(found)
+    }
+
+    is_telling = trouble.at == count - 1 or is_unsafe and last_kept == count - 1
     return if is_telling { :stuck(Trouble { ..trouble, index: count - 1 }) } else { :no_help }
   }
 
   :planned(frames)
 }
 
-fn follow(show: Show, count: Int, guide: [Permits]) -> List<Frame> {
+// A casting knows nothing of dancers getting in each other's way. So after each failure, the walks
+// of the dancers in trouble cost more, until it's cheaper to go by other spots.
+fn recast(
+  show: Show,
+  count: Int,
+  take casting: Casting,
+  take trouble: Trouble,
+  edit work: Int,
+) -> List<Frame>? {
+  var tried: List<(List<Permits>, Trouble)> = [(casting.guide(), trouble)]
+  for _ in 0..max_recasts {
+    if work > max_work or trouble.at >= casting.count() { break }
+    casting.avoid(trouble.at, places_at_fault(show, trouble))
+    guide = casting.guide()
+    if tried.first_where(earlier => earlier.0 == guide) is some(earlier) {
+      trouble = copy earlier.1
+    } else if casting.is_in_reach() {
+      return follow(show, count, guide, edit work) catch latest {
+        trouble = latest
+        tried.push((guide, copy trouble))
+        continue
+      }
+    }
+  }
+
+  none
+}
+
+// Returns where the dancers at fault began the transition, as a casting numbers its places.
+fn places_at_fault(show: Show, trouble: Trouble) -> List<Int> {
+  :unsolved(found) = trouble.obstacle else return []
+  dancers = Set.of(found.flat_map(fault => fault.breach.dancers())).keys()
+  if trouble.at == 0 { return dancers }
+  dancers.filter_map(
+    dancer => show.formations[trouble.at - 1].spots.find(trouble.transition.from[dancer])
+  )
+}
+
+fn follow(show: Show, count: Int, guide: [Permits], edit work: Int) -> List<Frame> {
   var frames = opening(show)
-  for index in 0..count { advance(show, index, guide.get(index), edit frames) }
+  for index in 0..count {
+    advance(show, index, guide.get(index), edit frames, edit work)
+  }
+
   frames
 }
 
 fn opening(show: Show) -> List<Frame> { [show.dancers.map(dancer => dancer.start)] }
 
 // Adds the transition to the formation at `index`, with everyone on a spot that they're advised to.
-fn advance(show: Show, index: Int, advice: Permits?, edit frames: List<Frame>) {
+fn advance(show: Show, index: Int, advice: Permits?, edit frames: List<Frame>, edit work: Int) {
   formation = show.formations[index]
   var permits = Permits(show.keepers[index])
   if advice is some(advised) { permits = permits.within(advised, show.dancers.size) }
@@ -103,7 +155,7 @@ fn advance(show: Show, index: Int, advice: Permits?, edit frames: List<Frame>) {
     counts: formation.counts,
   }
 
-  solved = transition.solve() catch obstacle {
+  solved = transition.solve(edit work) catch obstacle {
     fail Trouble { index, at: index, transition, obstacle }
   }
 

@@ -149,3 +149,9 @@ test "a little more walking now is preferred to a lot more later" {
     planned("speed 99, distance 0.1", "-0.1 0, 0.1 2", [(1, "-9 1, 9 1"), (1, "-9 2, 9 2 for A")])
   expect path(found, 0) == "(-0.1, 0) (9, 1) (9, 2)"
 }
+
+test "if the cheapest casting has no safe paths, dancers go by other spots" {
+  limits = "speed 3.02, distance 0.9"
+  found = planned(limits, "0 2, 3 0, 2 1", [(1, "1 1, 2 3, 1 2"), (1, "3 2 for A, 2 0, 2 2")])
+  expect point_text(found.frames[2][0]) == "(3, 2)"
+}

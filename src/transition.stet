@@ -100,12 +100,13 @@ pub spec fn Transition.is_shared_out_by(self, choices: [Int]) -> Bool {
     and every dancer, spot in choices { @reaches(dancer, spot) }
 }
 
-// Returns a frame for each count, beginning with `from`.
-pub fn Transition.solve(self) -> List<Frame> {
+// Returns a frame for each count, beginning with `from`. It adds the search's work to `work`.
+pub fn Transition.solve(self, edit work: Int) -> List<Frame> {
   claim if succeeds { @is_solved_by(result) }
   claim if fails obstacle { obstacle.is_true_of(self) }
 
   best = @search(@first_choices())
+  work += best.work
   if not best.faults.is_empty() { fail Obstacle.unsolved(best.faults) }
   proof plan.safe_arrival_fills(@limits, best.frames[@counts - 1], best.frames[@counts], @spots)
   best.frames
@@ -158,7 +159,7 @@ fn Transition.search(self, take first_choices: List<Int>) -> Attempt {
     if latest.faults.size < best.faults.size { best = latest }
   }
 
-  best
+  Attempt { ..best, work }
 }
 
 fn Transition.attempt(self, choices: [Int]) -> Attempt {
