@@ -25,6 +25,8 @@ pub type Casting { size: Size, moves: List<Move>, too_far: Int, rng: random.Rng,
 
 // Casts the first `count` formations.
 pub fn Casting.new(show: Show, count: Int) -> Casting {
+  claim result.count() == count
+
   size = show.dancers.size
   places: List<List<Point>> = [show.dancers.map(dancer => dancer.start)]
     + show.formations[..count].map(formation => formation.spots)
@@ -77,6 +79,8 @@ pub fn Casting.is_in_reach(self) -> Bool {
 // Returns, for each formation but the last, the spots from which a dancer could follow this
 // casting's walks to the end. So dancers are still free to trade, if the rest of their walks allow.
 pub fn Casting.guide(self) -> List<Permits> {
+  claim result.size == @count() - 1
+
   var guide = List.filled(@moves.size, Permits {})
   for index in reverse 1..@moves.size {
     var barred = List.filled(@size, List.filled(@size, false))
@@ -174,8 +178,12 @@ fn surcharges(costs: Costs) -> Costs {
 // that, the walks that are too long cost more and more, until something else gives. Should nothing
 // help, it goes back to where it first stuck.
 fn Casting.improve(edit self) {
+  claim @moves.size == old @moves.size
+
   var first_stuck: List<Move>? = none
   for _ in 0..max_rounds {
+    invariant if first_stuck is some(moves) { moves.size == @moves.size }
+
     if @trade_all() { continue }
     if @is_in_reach() or @work > max_work { break }
     if first_stuck is none { first_stuck = copy @moves }

@@ -3,12 +3,12 @@
 // Someone for whom a spot can be kept. Dancers go by their indexes in the show.
 pub data Keeper { name: Text, who: Who }
 
-pub type Who = dancer(Int) | group(Set<Int>)
+pub type Who = dancer(Int) | group(is_member: List<Bool>)
 
 pub fn Keeper.includes(self, dancer: Int) -> Bool {
   match @who {
     :dancer(one) => one == dancer
-    :group(members) => members.has(dancer)
+    :group(is_member) => is_member.get(dancer) == true
   }
 }
 
@@ -19,7 +19,7 @@ pub spec fn may_take(keepers: [Keeper?], dancer: Int, spot: Int) -> Bool {
     if keeper is some(kept) {
       match kept.who {
         :dancer(one) => (one == dancer) == (index == spot)
-        :group(members) => index != spot or members.has(dancer)
+        :group(is_member) => index != spot or is_member.get(dancer) == true
       }
     }
   }
@@ -30,6 +30,7 @@ pub data Permits { barred: List<List<Bool>> = [] }
 
 pub fn Permits.new(keepers: [Keeper?]) -> Permits {
   claim result.are_for(keepers)
+  claim result.are_open() == every keeper in keepers { keeper is none }
 
   if keepers.all(keeper => keeper is none) { return Permits {} }
   Permits { barred: List.filled_by(keepers.size, dancer => barred_spots(keepers, dancer)) }

@@ -55,6 +55,28 @@ pub spec fn makes_formations(show: Show, frames: [Frame]) -> Bool {
   every index in 0..show.formations.size { is_made(show, frames, index) }
 }
 
+// Whether the frames are a safe plan for the show, cut off after `count` formations.
+pub spec fn makes_first(show: Show, count: Int, frames: [Frame]) -> Bool {
+  0 <= count <= show.formations.size
+    and frames.size == show.formations[..count].sum(each => each.counts) + 1
+    and begins_by_making(show, count, frames)
+}
+
+// The same, but the frames may go on.
+pub spec fn begins_by_making(show: Show, count: Int, frames: [Frame]) -> Bool {
+  0 <= count <= show.formations.size
+    and frames.size > 0
+    and frames[0] == show.dancers.map(dancer => dancer.start)
+    and (every frame in frames { frame.size == show.dancers.size })
+    and obeys_limits(show.limits, frames)
+    and every index in 0..count { is_made(show, frames, index) }
+}
+
+// Whether no safe plan gets as far as the formation at `index`.
+pub spec fn cannot_make(show: Show, index: Int) -> Bool {
+  every frames: List<Frame> { not begins_by_making(show, index + 1, frames) }
+}
+
 pub spec fn is_made(show: Show, frames: [Frame], index: Int) -> Bool {
   require 0 <= index < show.formations.size
 
@@ -77,6 +99,21 @@ pub spec fn honors(frame: [Point], spots: [Point], keepers: [Keeper?]) -> Bool {
 pub spec fn fills(frame: [Point], spots: [Point]) -> Bool {
   (every spot in spots { frame.count(place => place == spot) == 1 })
     and every place in frame { spots.has(place) }
+}
+
+// On a formation's last count, each kept spot has the dancer it's kept for, or one of its group.
+pub proof fn kept_spot_is_taken(safe: Plan, index: Int, spot: Int) {
+  require 0 <= index < safe.show.formations.size, 0 <= spot < safe.show.dancers.size
+
+  spec frame = safe.frames[safe.show.formations[..index + 1].sum(each => each.counts)]
+  claim if safe.show.keepers[index][spot] is some(keeper) {
+    any dancer in 0..frame.size {
+      keeper.includes(dancer) and frame[dancer] == safe.show.formations[index].spots[spot]
+    }
+  }
+
+  prove is_made(safe.show, safe.frames, index)
+  prove frame.has(safe.show.formations[index].spots[spot])
 }
 
 // Returns a Plan if the frames keep every rule, and none if they don't.

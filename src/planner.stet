@@ -3,7 +3,7 @@
 import ./casting { Casting }
 import ./geometry { Point }
 import ./permits { Permits }
-import ./plan { Frame, Plan, fills, is_made, obeys_limits }
+import ./plan { Frame, Plan, begins_by_making, cannot_make, fills, makes_first, obeys_limits }
 import ./prospects
 import ./show { Show }
 import ./transition { Obstacle, Transition }
@@ -34,6 +34,9 @@ type Outcome = planned(List<Frame>) | stuck(Trouble) | no_help
 pub fn plan_show(show: Show) -> Plan {
   claim if succeeds { result.show == show }
   claim if fails trouble { trouble.is_true_of(show) }
+  claim if fails trouble {
+    trouble.is_certain or not trouble.obstacle.stops_anyone(trouble.transition)
+  }
 
   // Whatever the search finds passes the final check, so the panic below can't happen.
   claim Plan.check never returned none
@@ -48,11 +51,16 @@ pub fn plan_show(show: Show) -> Plan {
 // If the show can't be planned as a whole, this adds a formation at a time, and looks ahead to any
 // that it can't add. So it fails at just the formation where the show, cut off there, would.
 fn find_frames(show: Show) -> List<Frame> {
+  claim if succeeds { makes_first(show, show.formations.size, result) }
+  claim if fails trouble { trouble.is_true_of(show) }
+
   whole = look_ahead(show, show.formations.size)
   if whole is :planned(found) { return found }
 
   var frames = opening(show), work = 0
   for index in 0..show.formations.size {
+    invariant makes_first(show, index, frames)
+
     advance(show, index, none, edit frames, edit work) catch trouble {
       if trouble.obstacle is :crowded_start(_) | :crowded_spots(_, _) { fail trouble }
       outcome = if index + 1 == show.formations.size {
@@ -76,6 +84,10 @@ fn find_frames(show: Show) -> List<Frame> {
 
 // Plans the first `count` formations with all their kept spots in view.
 fn look_ahead(show: Show, count: Int) -> Outcome {
+  proved require 0 <= count <= show.formations.size
+  claim if result is :planned(frames) { makes_first(show, count, frames) }
+  claim if result is :stuck(trouble) { trouble.is_true_of(show) }
+
   last_kept = show.keepers[..count].find_last_where(row => row.any(keeper => keeper is not none))
     else return :no_help
   casting = Casting(show, last_kept + 1)
@@ -102,6 +114,9 @@ fn recast(
   take trouble: Trouble,
   edit work: Int,
 ) -> List<Frame>? {
+  proved require 0 <= count <= show.formations.size
+  claim if result is some(frames) { makes_first(show, count, frames) }
+
   var tried: List<(List<Permits>, Trouble)> = [(casting.guide(), trouble)]
   for _ in 0..max_recasts {
     if work > max_work or trouble.at >= casting.count() { break }
@@ -132,8 +147,16 @@ fn places_at_fault(show: Show, trouble: Trouble) -> List<Int> {
 }
 
 fn follow(show: Show, count: Int, guide: [Permits], edit work: Int) -> List<Frame> {
+  proved require 0 <= count <= show.formations.size
+  claim if succeeds { makes_first(show, count, result) }
+  claim if fails trouble {
+    trouble.at < count and trouble.is_met_in(show, trouble.at < guide.size)
+  }
+
   var frames = opening(show)
   for index in 0..count {
+    invariant makes_first(show, index, frames)
+
     advance(show, index, guide.get(index), edit frames, edit work)
   }
 
@@ -144,6 +167,12 @@ fn opening(show: Show) -> List<Frame> { [show.dancers.map(dancer => dancer.start
 
 // Adds the transition to the formation at `index`, with everyone on a spot that they're advised to.
 fn advance(show: Show, index: Int, advice: Permits?, edit frames: List<Frame>, edit work: Int) {
+  proved require index < show.formations.size, makes_first(show, index, frames)
+  claim if succeeds { makes_first(show, index + 1, frames) }
+  claim if fails trouble {
+    trouble.at == index and trouble.is_met_in(show, advice is not none)
+  }
+
   formation = show.formations[index]
   var permits = Permits(show.keepers[index])
   if advice is some(advised) { permits = permits.within(advised, show.dancers.size) }
@@ -164,30 +193,61 @@ fn advance(show: Show, index: Int, advice: Permits?, edit frames: List<Frame>, e
 
 // Returns true only if no other choice in earlier formations would help.
 fn is_certain(show: Show, trouble: Trouble) -> Bool {
+  proved require trouble.is_true_of(show)
+  claim if result { cannot_make(show, trouble.index) }
+  claim result or not trouble.obstacle.stops_anyone(trouble.transition)
+
   Trouble { index, transition, obstacle, .. } = trouble
+  proof if obstacle.stops_anyone(transition) { nothing_leads_to(show, index, transition, obstacle) }
   match obstacle {
     :crowded_start(_) | :crowded_spots(_, _) => true
-    :out_of_reach(_) =>
-      transition.permits.are_open() or stops_anyone(transition) or prospects.rule_out(show, index)
+    :out_of_reach(_) => transition.permits.are_open()
+      or is_ruled_out_for_all(proof_only(show), proof_only(index), transition)
+      or prospects.rule_out(show, index)
     :unsolved(_) => false
   }
 }
 
 // Whether the transition would be ruled out with no spot kept. Every formation is full, so it then
 // makes no difference who stands where.
-fn stops_anyone(transition: Transition) -> Bool {
-  _ = Transition { ..transition, permits: Permits {} }.first_choices() catch _ { return true }
+fn is_ruled_out_for_all(
+  show: ProofOnly<Show>,
+  index: ProofOnly<Int>,
+  transition: Transition,
+) -> Bool {
+  proved require is_part_of(show, index, transition)
+  claim if result { cannot_make(show, index) }
+
+  open = Transition { ..transition, permits: Permits {} }
+  _ = open.first_choices() catch _obstacle {
+    proof nothing_leads_to(show, index, open, _obstacle)
+    return true
+  }
+
   false
 }
 
-// Whether the transition is the show's, and has that obstacle.
+// Whether the transition is the show's and has that obstacle, and the verdict is right.
 pub spec fn Trouble.is_true_of(self, show: Show) -> Bool {
-  0 <= @index < show.formations.size
-    and @transition.limits == show.limits
-    and @transition.spots == show.formations[@index].spots
-    and @transition.counts == show.formations[@index].counts
-    and can_begin(show, @index, @transition.from)
+  0 <= @at <= @index < show.formations.size
+    and is_part_of(show, @at, @transition)
     and @obstacle.is_true_of(@transition)
+    and (@obstacle is :unsolved(_)
+      or @at == @index and @transition.permits.are_for(show.keepers[@at]))
+    and if @is_certain { cannot_make(show, @index) }
+}
+
+// A shortage under advice may be the advice's fault, and then it says nothing of the show.
+spec fn Trouble.is_met_in(self, show: Show, is_advised: Bool) -> Bool {
+  not @is_certain and (@is_true_of(show) or is_advised and @obstacle is not :unsolved(_))
+}
+
+spec fn is_part_of(show: Show, index: Int, transition: Transition) -> Bool {
+  0 <= index < show.formations.size
+    and transition.limits == show.limits
+    and transition.spots == show.formations[index].spots
+    and transition.counts == show.formations[index].counts
+    and can_begin(show, index, transition.from)
 }
 
 // Whether the dancers could be standing so when the transition to the formation at `index` begins.
@@ -211,18 +271,27 @@ spec fn leads_to(show: Show, index: Int, frames: [Frame]) -> Bool {
     and fills(frames[frames.size - 1], show.formations[index].spots)
 }
 
-// When a refusal says that no safe plan exists, none does: not for that transition, whoever took
-// which spot before it, and so not for the show.
-pub proof fn no_plan_exists(show: Show, trouble: Trouble) {
-  require trouble.is_true_of(show), trouble.obstacle is not :unsolved(_)
-  claim every frames: List<Frame> { not leads_to(show, trouble.index, frames) } by {
-    transition.obstacle_rules_out(trouble.transition, trouble.obstacle, frames)
-    if leads_to(show, trouble.index, frames) and trouble.index > 0 {
-      plan.fills_alike(trouble.transition.from, frames[0], show.formations[trouble.index - 1].spots)
+// Such an obstacle rules its transition out, whoever took which spot before it.
+proof fn nothing_leads_to(show: Show, index: Int, stopped: Transition, obstacle: Obstacle) {
+  require is_part_of(show, index, stopped),
+    obstacle.is_true_of(stopped),
+    obstacle.stops_anyone(stopped)
+  claim every frames: List<Frame> { not leads_to(show, index, frames) } by {
+    transition.obstacle_rules_out(stopped, obstacle, frames)
+    if leads_to(show, index, frames) and index > 0 {
+      plan.fills_alike(stopped.from, frames[0], show.formations[index - 1].spots)
     }
   }
 
+  claim every frames: List<Frame> { not begins_by_making(show, index + 1, frames) } by {
+    if begins_by_making(show, index + 1, frames) { plan_has_each_transition(show, frames, index) }
+  }
+}
+
+// When a refusal says that no safe plan exists, none does.
+pub proof fn no_plan_exists(show: Show, trouble: Trouble) {
+  require trouble.is_true_of(show), trouble.is_certain
   claim every safe: Plan { safe.show != show } by {
-    if safe.show == show { plan_has_each_transition(safe, trouble.index) }
+    if safe.show == show { prove begins_by_making(show, trouble.index + 1, safe.frames) }
   }
 }

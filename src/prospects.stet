@@ -1,44 +1,95 @@
 // Follows each dancer alone through the formations, to see which spots they could ever get to.
-import ./geometry { Point }
+import ./geometry { Point, Step, is_no_longer_than }
 import ./matching
-import ./permits { Permits }
-import ./show { Formation, Limits, Show }
+import ./permits { Permits, may_take }
+import ./plan { Frame, begins_by_making, cannot_make, is_made }
+import ./show { Show }
+
+part proofs/prospects
 
 // Returns true if the spots of the formation at `index` couldn't be shared out even if everyone had
 // their pick of the earlier ones.
 pub fn rule_out(show: Show, index: Int) -> Bool {
+  proved require 0 <= index < show.formations.size
+  claim if result { cannot_make(show, index) }
+
   var places: List<List<Point>> = show.dancers.map(dancer => [dancer.start])
-  for next in 0..=index {
-    permits = Permits(show.keepers[next])
-    places = List.filled_by(places.size, dancer => {
-      next_places(show.limits, show.formations[next], permits, dancer, places[dancer])
-    })
+  for next in 0..index + 1 {
+    invariant cover_every_plan(show, next, places)
+
+    places = next_places(show, next, places)
   }
 
   spots = show.formations[index].spots
-  costs: List<List<Int?>> =
-    places.map(own => spots.map(spot => if own.has(spot) { some(0) } else { none }))
-  _ = matching.cheapest(spots.size, (dancer, spot) => try costs.get(dancer)?.get(spot)) catch _ {
+  is_short = leave_one_out(places, spots)
+  prove every frames: List<Frame> {
+    not (is_short and begins_by_making(show, index + 1, frames))
+  } by {
+    if begins_by_making(show, index + 1, frames) { arrives_apart(show, index, frames) }
+  }
+
+  is_short
+}
+
+// Takes the places where each dancer could be before the formation at `index`.
+fn next_places(show: Show, index: Int, places: [List<Point>]) -> List<List<Point>> {
+  proved require 0 <= index < show.formations.size, cover_every_plan(show, index, places)
+  claim cover_every_plan(show, index + 1, result)
+
+  permits = Permits(show.keepers[index])
+  next =
+    List.filled_by(places.size, dancer => spots_for(show, index, permits, dancer, places[dancer]))
+  proof still_cover(show, index, places, next)
+  next
+}
+
+fn spots_for(show: Show, index: Int, permits: Permits, dancer: Int, from: [Point]) -> List<Point> {
+  proved require 0 <= index < show.formations.size,
+    0 <= dancer < show.dancers.size,
+    permits.are_for(show.keepers[index])
+  claim every spot in 0..show.dancers.size { is_followed(show, index, dancer, from, spot, result) }
+
+  formation = show.formations[index]
+  var found = List<Point>()
+  for spot, to in formation.spots {
+    invariant every done in 0..spot { is_followed(show, index, dancer, from, done, found) }
+
+    if permits.allow(dancer, spot)
+        and from.any(place => show.limits.can_reach(place, to, formation.counts)) {
+      found.push(to)
+    }
+  }
+
+  found
+}
+
+// Whether the dancers can't each have a different one of the spots, from among their own places.
+fn leave_one_out(places: [List<Point>], spots: [Point]) -> Bool {
+  proved require places.size == spots.size
+  claim if result {
+    every frame: Frame { not is_drawn_from(frame, places, spots) }
+  }
+
+  permits = Permits { barred: places.map(own => spots.map(spot => not own.has(spot))) }
+  _ = matching.cheapest(spots.size, (dancer, spot) => cost(permits, dancer, spot)) catch _crowd {
+    prove every frame: Frame { not is_drawn_from(frame, places, spots) } by {
+      if is_drawn_from(frame, places, spots) {
+        prove every dancer in _crowd.rows {
+          0 <= spot_of(frame, spots, dancer) < spots.size
+            and spots[spot_of(frame, spots, dancer)] == frame[dancer]
+            and cost(permits, dancer, spot_of(frame, spots, dancer)) is not none
+        }
+
+        pigeonhole(_crowd.rows, dancer => spot_of(frame, spots, dancer), _crowd.columns)
+      }
+    }
+
     return true
   }
 
   false
 }
 
-fn next_places(
-  limits: Limits,
-  formation: Formation,
-  permits: Permits,
-  dancer: Int,
-  from: [Point],
-) -> List<Point> {
-  var found = List<Point>()
-  for spot, to in formation.spots {
-    if permits.allow(dancer, spot)
-        and from.any(place => limits.can_reach(place, to, formation.counts)) {
-      found.push(to)
-    }
-  }
-
-  found
+fn cost(permits: Permits, dancer: Int, spot: Int) -> Int? {
+  if permits.allow(dancer, spot) { 0 } else { none }
 }

@@ -29,23 +29,25 @@ pub fn Roster.new(dancers: [Dancer], groups: [Group]) -> Roster {
   roster
 }
 
-fn Roster.members(self, group: Group) -> Set<Int> {
+fn Roster.members(self, group: Group) -> List<Bool> {
   if group.members.is_empty() {
     fail Mistake { line: group.title.line, message: "{group.title.name} has no members" }
   }
 
-  var members = Set<Int>()
+  var is_member = List.filled(@dancers.size, false)
   for member in group.members {
     Mention { name, line } = member
     some(Keeper { who: :dancer(dancer), .. }) = @by_key.get(name_key(name))
       else fail Mistake { line, message: "there's no dancer called {name}" }
 
-    if not members.add(dancer) {
+    if is_member[dancer] {
       fail Mistake { line, message: "{name} is already in {group.title.name}" }
     }
+
+    is_member[dancer] = true
   }
 
-  members
+  is_member
 }
 
 // Takes the name, if any, that each of a formation's spots is kept for. It has a spot for each

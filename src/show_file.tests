@@ -123,7 +123,7 @@ test "a spot is kept by a name in any case, which may be declared later" {
   expect parse("{kept}\ngroup All for One\nmember ann\nmember Mary Jo").keepers == [
     [
       Keeper { name: "Mary Jo", who: :dancer(1) },
-      Keeper { name: "All for One", who: :group(Set.of([0, 1])) },
+      Keeper { name: "All for One", who: :group([true, true]) },
     ],
   ]
 }

@@ -39,14 +39,18 @@ pub spec fn Transition.is_solved_by(self, frames: [Frame]) -> Bool {
     and (every frame in frames { frame.size == @from.size })
     and obeys_limits(@limits, frames)
     and fills(frames[@counts], @spots)
+    and every dancer, place in frames[@counts] {
+      every spot in 0..@spots.size { place != @spots[spot] or @permits.allow(dancer, spot) }
+    }
 }
 
 spec fn Transition.is_tried_by(self, attempt: Attempt) -> Bool {
-  attempt.is_honest(@limits, @from, @counts)
-    and every place in attempt.frames[@counts] { @spots.has(place) }
+  attempt.is_honest(@limits, @from, @counts) and every dancer, place in attempt.frames[@counts] {
+    any spot in 0..@spots.size { place == @spots[spot] and @permits.allow(dancer, spot) }
+  }
 }
 
-// Why a transition has no plan. All but the last rule out every plan.
+// Why a transition has no plan. All but the last rule out every plan from these places.
 pub type Obstacle =
   | crowded_start(pairs: List<(Int, Int)>)
   // The pairs are of dancers, and `choices` has each dancer's spot.
@@ -109,6 +113,8 @@ pub fn Transition.solve(self, edit work: Int) -> List<Frame> {
   work += best.work
   if not best.faults.is_empty() { fail Obstacle.unsolved(best.faults) }
   proof plan.safe_arrival_fills(@limits, best.frames[@counts - 1], best.frames[@counts], @spots)
+  proof pigeonhole(best.frames[@counts], place => place, @spots)
+  prove @spots.all_distinct(spot => spot)
   best.frames
 }
 
@@ -129,7 +135,7 @@ pub fn Transition.first_choices(self) -> List<Int> {
 // Returns the first safe attempt, or else the one with the fewest faults. After each failure, the
 // spots of the dancers in trouble cost them more, until it's cheaper for some of them to trade.
 fn Transition.search(self, take first_choices: List<Int>) -> Attempt {
-  proved require first_choices.size == @spots.size
+  proved require @is_shared_out_by(first_choices)
   claim @is_tried_by(result)
 
   var choices = first_choices, latest = @attempt(choices), best = latest, work = latest.work
@@ -163,7 +169,7 @@ fn Transition.search(self, take first_choices: List<Int>) -> Attempt {
 }
 
 fn Transition.attempt(self, choices: [Int]) -> Attempt {
-  proved require choices.size == @spots.size
+  proved require @is_shared_out_by(choices)
   claim @is_tried_by(result)
 
   paths.lay_out(@limits, @from, @places(choices), @counts)
@@ -191,7 +197,7 @@ fn Transition.crowded_pairs(self, frame: [Point]) -> List<(Int, Int)> {
 // trading spots would put one out of reach.
 fn Transition.nearest_spots(self) -> List<Int> {
   claim if succeeds { @is_shared_out_by(result) }
-  claim if fails obstacle { obstacle.is_true_of(self) }
+  claim if fails obstacle { obstacle.is_true_of(self) and obstacle is :out_of_reach(_) }
 
   matching.cheapest(@spots.size, (dancer, spot) => @cost(dancer, spot)) catch _crowd {
     found = shortages.find(self)

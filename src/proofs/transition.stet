@@ -29,8 +29,13 @@ pub spec fn Transition.is_crossed_by(self, frames: [Frame]) -> Bool {
     and fills(frames[@counts], @spots)
 }
 
+// Whether the obstacle is one that has nothing to do with who stands where.
+pub spec fn Obstacle.stops_anyone(self, transition: Transition) -> Bool {
+  self is not :unsolved(_) and (self is not :out_of_reach(_) or transition.permits.are_open())
+}
+
 pub proof fn obstacle_rules_out(transition: Transition, obstacle: Obstacle, frames: [Frame]) {
-  require obstacle.is_true_of(transition), obstacle is not :unsolved(_)
+  require obstacle.is_true_of(transition), obstacle.stops_anyone(transition)
   claim not transition.is_crossed_by(frames)
 
   if transition.is_crossed_by(frames) {
@@ -68,7 +73,7 @@ spec fn choices_in(transition: Transition, frames: [Frame]) -> List<Int> {
 }
 
 proof fn crossing_shares_out(transition: Transition, frames: [Frame]) {
-  require transition.is_crossed_by(frames)
+  require transition.is_crossed_by(frames), transition.permits.are_open()
   claim transition.is_shared_out_by(choices_in(transition, frames))
 
   (first, last, choices) = (frames[0], frames[transition.counts], choices_in(transition, frames))
