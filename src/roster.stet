@@ -67,10 +67,12 @@ pub fn Roster.keepers(self, formation: Mention, names: [Mention?]) -> List<Keepe
     if spot == dancer { 0 } else { 1 }
   })
 
-  clash = clashes.first() else return keepers
-  who = Set.of(clash.rows.filter_map(spot => keepers[spot]?.name)).keys()
-  spots = listing(clash.rows.map(spot => "{spot + 1}"))
-  takers = listing(clash.columns.map(dancer => "{@dancers[dancer].name}"))
+  if clashes.is_empty() { return keepers }
+  clashing = Set.of(clashes.flat_map(clash => clash.rows)).keys().sorted()
+  dancers = Set.of(clashes.flat_map(clash => clash.columns)).keys().sorted()
+  who = Set.of(clashing.filter_map(spot => keepers[spot]?.name)).keys()
+  spots = listing(clashing.map(spot => "{spot + 1}"))
+  takers = listing(dancers.map(dancer => "{@dancers[dancer].name}"))
   fail Mistake {
     line: formation.line,
     message: "{formation.name} keeps spots {spots} for {listing(who)}, but only {takers} may take them",

@@ -1,4 +1,5 @@
 import random
+import ./helpers { show_text }
 
 const duet = """
   # Every kind of line
@@ -140,6 +141,12 @@ test "kept spots that can't go to different dancers are refused" {
   expect mistake_after("{bow} Reds, group Reds, member Ann")
     == "11: Bow keeps spots 1 and 2 for Ann and Reds, but only Ann may take them"
   expect mistake_after("{bow} Reds, group Reds, member Ann, member Mary Jo") == "no mistake"
+}
+
+test "everyone who clashes in a formation is named, and nobody else" {
+  spots = "0 0 for B, 1 0 for A, 2 0 for C, 3 0 for A, 4 0 for B"
+  expect mistake(show_text("speed 1, distance 1", "0 0, 1 0, 2 0, 3 0, 4 0", [(1, spots)]))
+    == "8: F1 keeps spots 1, 2, 4 and 5 for B and A, but only A and B may take them"
 }
 
 test "a missing line is named" {
