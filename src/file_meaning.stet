@@ -2,6 +2,7 @@
 // this picks out all the lines of each kind.
 import decimal
 import ./geometry { Point }
+import ./roster { Group, Mention, are_named_by }
 import ./show { Dancer, Formation, Show, Stage }
 
 // The words of a line, without its comment.
@@ -14,6 +15,7 @@ pub spec fn describe(lines: [Line], show: Show) -> Bool {
     and sets(lines, "distance", show.limits.distance)
     and give_dancers(lines, show.dancers)
     and give_formations(lines, show.formations)
+    and give_keepers(lines, show)
     and (sets_stage(lines, show.limits.stage)
       or lines_of(lines, "stage").is_empty() and just_fits(show))
 }
@@ -24,19 +26,27 @@ pub spec fn lines_of(lines: [Line], keyword: Str) -> List<Line> {
   lines.filter(line => begins_with(line, keyword))
 }
 
-// The spot lines that come after exactly so many formation lines.
-pub spec fn spot_lines(lines: [Line], formations: Int) -> List<Line> {
+// The `keyword` lines that come after exactly so many `heading` lines.
+pub spec fn lines_under(lines: [Line], keyword: Str, heading: Str, headings: Int) -> List<Line> {
   decreases lines.size
-  claim formations <= lines_of(lines, "formation").size or result.is_empty()
+  claim headings <= lines_of(lines, heading).size or result.is_empty()
 
   last = lines.last() else return []
   earlier = lines[..lines.size - 1]
-  is_one = begins_with(last, "spot") and lines_of(earlier, "formation").size == formations
-  spot_lines(earlier, formations) + if is_one { [last] } else { [] }
+  is_one = begins_with(last, keyword) and lines_of(earlier, heading).size == headings
+  lines_under(earlier, keyword, heading, headings) + if is_one { [last] } else { [] }
+}
+
+spec fn spot_lines(lines: [Line], formations: Int) -> List<Line> {
+  lines_under(lines, "spot", "formation", formations)
+}
+
+spec fn member_lines(lines: [Line], groups: Int) -> List<Line> {
+  lines_under(lines, "member", "group", groups)
 }
 
 pub spec fn are_all_used(lines: [Line]) -> Bool {
-  spot_lines(lines, 0).is_empty() and every line in lines {
+  spot_lines(lines, 0).is_empty() and member_lines(lines, 0).is_empty() and every line in lines {
     line.is_empty()
       or line[0] is "speed" | "distance" | "stage" | "dancer" | "group" | "member" | "formation"
         | "spot"
@@ -111,4 +121,50 @@ pub spec fn give_spots(given: [Line], spots: [Point]) -> Bool {
 
 pub spec fn has_name(line: Line, name: Str) -> Bool {
   line.size >= 5 and name == line[1..line.size - 3].join(" ")
+}
+
+// Whether each spot is kept for whoever its line names, by the file's own dancers and groups.
+pub spec fn give_keepers(lines: [Line], show: Show) -> Bool {
+  opaque
+  any groups: List<Group> {
+    any names: List<List<Mention?>> {
+      give_groups(lines, groups)
+        and give_kept_names(lines, names)
+        and are_named_by(show.keepers, names, show.dancers, groups)
+    }
+  }
+}
+
+// group NAME, and then member NAME
+pub spec fn give_groups(lines: [Line], groups: [Group]) -> Bool {
+  given = lines_of(lines, "group")
+  given.size == groups.size and every index, group in groups {
+    ends_with_name(given[index], 1, group.title.name)
+      and give_members(member_lines(lines, index + 1), group.members)
+  }
+}
+
+spec fn give_members(given: [Line], members: [Mention]) -> Bool {
+  given.size == members.size
+    and every index, member in members { ends_with_name(given[index], 1, member.name) }
+}
+
+pub spec fn give_kept_names(lines: [Line], names: [List<Mention?>]) -> Bool {
+  lines_of(lines, "formation").size == names.size
+    and every index, row in names { give_names(spot_lines(lines, index + 1), row) }
+}
+
+spec fn give_names(given: [Line], names: [Mention?]) -> Bool {
+  given.size == names.size and every index, name in names {
+    if name is some(mention) {
+      ends_with_name(given[index], 4, mention.name)
+    } else {
+      given[index].size == 3
+    }
+  }
+}
+
+spec fn ends_with_name(line: Line, from: Size, name: Str) -> Bool {
+  opaque
+  line.size > from and name == line[from..].join(" ")
 }

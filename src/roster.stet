@@ -2,7 +2,7 @@
 // waits until the whole file has been read.
 import unicode { name_key }
 import ./matching
-import ./permits { Keeper }
+import ./permits { Keeper, Who }
 import ./report { listing }
 import ./show { Dancer }
 import ./show_file { Mistake }
@@ -12,11 +12,61 @@ pub data Mention { name: Text, line: Int }
 
 pub data Group { title: Mention, members: List<Mention> = [] }
 
-pub type Roster { dancers: List<Dancer>, by_key: Map<Text, Keeper> }
+// Whether each formation's spots are kept for just those whom `names` gives for them.
+pub spec fn are_named_by(
+  keepers: [List<Keeper?>],
+  names: [List<Mention?>],
+  dancers: [Dancer],
+  groups: [Group],
+) -> Bool {
+  keepers.size == names.size
+    and every index, row in names { answer_to(keepers[index], row, dancers, groups) }
+}
+
+spec fn answer_to(
+  keepers: [Keeper?],
+  names: [Mention?],
+  dancers: [Dancer],
+  groups: [Group],
+) -> Bool {
+  keepers.size == names.size and every spot, name in names {
+    if name is some(mention) {
+      keepers[spot] is some(keeper)
+        and stands_for(name_key(mention.name), keeper.who, dancers, groups)
+    } else {
+      keepers[spot] is none
+    }
+  }
+}
+
+spec fn stands_for(key: Str, who: Who, dancers: [Dancer], groups: [Group]) -> Bool {
+  match who {
+    :dancer(dancer) => 0 <= dancer < dancers.size and name_key(dancers[dancer].name) == key
+    :group(is_member) => any group in groups {
+      name_key(group.title.name) == key and are_listed(is_member, dancers, group)
+    }
+  }
+}
+
+// Whether everyone who's taken for a member has a line in the group.
+spec fn are_listed(is_member: [Bool], dancers: [Dancer], group: Group) -> Bool {
+  is_member.size == dancers.size and every index, dancer in dancers {
+    if is_member[index] {
+      any member in group.members { name_key(member.name) == name_key(dancer.name) }
+    }
+  }
+}
+
+pub type Roster {
+  pub readonly dancers: List<Dancer>,
+  pub readonly groups: List<Group>,
+  by_key: Map<Text, Keeper>,
+}
+  claim every key, keeper in @by_key { stands_for(key, keeper.who, @dancers, @groups) }
 
 // The dancers' and groups' names all differ.
 pub fn Roster.new(dancers: [Dancer], groups: [Group]) -> Roster {
-  var roster = Roster { dancers, by_key: Map() }
+  var roster = Roster { dancers, groups, by_key: Map() }
   for index, dancer in dancers {
     roster.by_key[name_key(dancer.name)] = Keeper { name: dancer.name, who: :dancer(index) }
   }
@@ -30,6 +80,8 @@ pub fn Roster.new(dancers: [Dancer], groups: [Group]) -> Roster {
 }
 
 fn Roster.members(self, group: Group) -> List<Bool> {
+  claim if succeeds { are_listed(result, @dancers, group) }
+
   if group.members.is_empty() {
     fail Mistake { line: group.title.line, message: "{group.title.name} has no members" }
   }
@@ -53,8 +105,12 @@ fn Roster.members(self, group: Group) -> List<Bool> {
 // Takes the name, if any, that each of a formation's spots is kept for. It has a spot for each
 // dancer.
 pub fn Roster.keepers(self, formation: Mention, names: [Mention?]) -> List<Keeper?> {
+  claim if succeeds { answer_to(result, names, @dancers, @groups) }
+
   var keepers = List<Keeper?>()
-  for name in names {
+  for spot, name in names {
+    invariant answer_to(keepers, names[..spot], @dancers, @groups)
+
     keepers.push(if name is some(mention) { @keeper(mention) } else { none })
   }
 

@@ -1,12 +1,12 @@
 // Reads a show from the text format that README.md describes.
 import unicode
 import ./file_meaning {
-  Line, are_all_used, begins_with, describe, give_dancers, give_formations, lines_of, sets,
-  sets_stage, spell_ends, spells, spot_lines,
+  Line, are_all_used, begins_with, describe, give_dancers, give_formations, give_groups,
+  give_kept_names, lines_of, lines_under, sets, sets_stage, spell_ends, spells,
 }
 import ./geometry { Coordinate, Length, Point, max_length }
 import ./permits { Keeper }
-import ./roster { Group, Mention, Roster }
+import ./roster { Group, Mention, Roster, are_named_by }
 import ./show { Counts, Dancer, Formation, Limits, Show, Stage, length_text, point_text }
 
 part proofs/show_file
@@ -72,6 +72,8 @@ fn Draft.add(edit self, words: Line, line: Int, earlier: ProofOnly<List<Line>>) 
   claim if succeeds { @is_from(earlier + [words]) and @has_its_places() }
 
   proof one_more_line(earlier, words)
+  proof one_more_under(earlier, words, "spot", "formation")
+  proof one_more_under(earlier, words, "member", "group")
   keyword = words.first() else return
   rest = words[1..]
   match keyword {
@@ -200,9 +202,13 @@ fn Draft.finish(self, lines: ProofOnly<List<Line>>) -> Show {
 }
 
 fn Draft.keepers(self) -> List<List<Keeper?>> {
+  claim if succeeds { are_named_by(result, @kept_for, @dancers, @groups) }
+
   roster = Roster(@dancers, @groups)
   var keepers = List<List<Keeper?>>()
   for index, names in @kept_for {
+    invariant are_named_by(keepers, @kept_for[..index], @dancers, @groups)
+
     formation = Mention { name: @formations[index].name, line: @formation_lines[index] }
     keepers.push(roster.keepers(formation, names))
   }

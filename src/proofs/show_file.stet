@@ -20,6 +20,8 @@ spec fn Draft.is_from(self, lines: [Line]) -> Bool {
     })
     and give_dancers(lines, @dancers)
     and give_formations(lines, @formations)
+    and give_groups(lines, @groups)
+    and give_kept_names(lines, @kept_for)
 }
 
 spec fn Draft.has_place(self, place: Point) -> Bool {
@@ -36,10 +38,12 @@ proof fn one_more_line(lines: [Line], line: Line) {
     lines_of(lines + [line], keyword)
       == lines_of(lines, keyword) + if begins_with(line, keyword) { [line] } else { [] }
   }
+}
 
-  claim every formations: Int {
-    is_one = begins_with(line, "spot") and lines_of(lines, "formation").size == formations
-    spot_lines(lines + [line], formations)
-      == spot_lines(lines, formations) + if is_one { [line] } else { [] }
+proof fn one_more_under(lines: [Line], line: Line, keyword: Str, heading: Str) {
+  claim every headings: Int {
+    is_one = begins_with(line, keyword) and lines_of(lines, heading).size == headings
+    lines_under(lines + [line], keyword, heading, headings)
+      == lines_under(lines, keyword, heading, headings) + if is_one { [line] } else { [] }
   }
 }
