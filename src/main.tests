@@ -196,3 +196,57 @@ test "a ring of twelve crosses to the opposite spots" (seed: u64) with scenarios
   ring = quarter.flat_map(((x, y)) => [(x, y), (-y, x), (-x, -y), (y, -x)])
   expect_crossing(seed, ring, 16, ((x, y)) => (-x, -y))
 }
+
+test "a soloist gets her spot, though another dancer is nearer" with scenarios {
+  input = """
+    speed 5
+    distance 1
+    dancer Mary Jo at 0 0
+    dancer Bo at 4 0
+    formation Solo in 1 count
+    spot 4 3 for mary jo
+    spot 0 0
+    """
+
+  stdout = """
+    Mary Jo
+    count      x      y   step
+        0  0.000  0.000         start
+        1  4.000  3.000  5.000  Solo, spot 1
+
+    Bo
+    count      x      y   step
+        0  4.000  0.000         start
+        1  0.000  0.000  4.000  Solo, spot 2
+
+    """
+
+  with_tool(() => {
+    expect run_command("-", input: input) == CommandResult { stdout }
+  })
+}
+
+test "kept spots that clash, or are for an unknown name, exit with 2" with scenarios {
+  input = """
+    speed 5
+    distance 1
+    dancer Ann at 0 0
+    dancer Bo at 2 0
+    dancer Cy at 4 0
+    group Reds
+    member Ann
+    member Bo
+    formation Front in 1 count
+    spot 0 1 for Ann
+    spot 2 1 for Reds
+    spot 4 1 for Reds
+    """
+
+  with_tool(() => {
+    expect run_command("-", input: input) == refusal(
+      "line 9: Front keeps spots 1, 2 and 3 for Ann and Reds, but only Ann and Bo may take them"
+    )
+    expect run_command("-", input: input.replace("for Ann", "for Zed"))
+      == refusal("line 10: there's no dancer or group called Zed")
+  })
+}

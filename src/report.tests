@@ -163,6 +163,11 @@ test "no plan exists if a dancer can't get to their spot by any that they may ta
     == ["No safe plan exists for transition 2, from F1 to F2.", "Dancers in trouble: A"]
 }
 
+test "no plan exists if the only spot that leads to a dancer's own is out of their reach" {
+  expect message("0 0, 2 0", [(1, "0 1, 2 1"), (1, "1 1, 3 1 for A")]).lines()[..2]
+    == ["No safe plan exists for transition 2, from F1 to F2.", "Dancers in trouble: A"]
+}
+
 test "no plan exists if the spots couldn't be shared out even were none kept" {
   // Everyone could get to every spot, but two places have just one between them.
   formations: List<(Int, Str)> = [(20, "0 0, 2 0, 9 0"), (1, "1 0 for A, 8 0, 10 0")]

@@ -38,25 +38,28 @@ def check_count(before, after, speed):
         seen[column, row].append((start, end))
 
 
-def show_text(speed, starts, formations):
+# `kept` has the dancer for each place that's kept in the last formation.
+def show_text(speed, starts, formations, kept):
     lines = [f"speed {speed / 1000}", f"distance {DISTANCE / 1000}", "stage -50 -50 to 50 50"]
     lines += [f"dancer D{n} at {x / 1000} {y / 1000}" for n, (x, y) in enumerate(starts)]
     for counts, spots in formations:
         lines.append(f"formation Block in {counts} counts")
         lines += [f"spot {x / 1000} {y / 1000}" for x, y in spots]
+    for place, dancer in kept.items():
+        lines[spots.index(place) - len(spots)] += f" for D{dancer}"
     return "\n".join(lines)
 
 
-def check_refusal(speed, starts, formations, in_trouble):
-    text = show_text(speed, starts, formations)
+def check_refusal(speed, starts, formations, in_trouble, kept={}):
+    text = show_text(speed, starts, formations, kept)
     run = subprocess.run([os.environ["PROGRAM"], "-"], input=text, text=True, capture_output=True)
     assert (run.returncode, run.stdout) == (1, "")
     *others, last = [f"D{n}" for n in in_trouble]
     assert run.stderr.splitlines()[1] == f"Dancers in trouble: {', '.join(others)} and {last}"
 
 
-def check_show(speed, starts, formations):
-    text = show_text(speed, starts, formations)
+def check_show(speed, starts, formations, kept={}):
+    text = show_text(speed, starts, formations, kept)
     sheets = subprocess.check_output([os.environ["PROGRAM"], "-"], input=text, text=True)
 
     paths = [
@@ -70,6 +73,7 @@ def check_show(speed, starts, formations):
         arrival += counts
         assert sorted(frames[arrival]) == sorted(spots)
     assert len(frames) == arrival + 1
+    assert all(frames[-1][dancer] == place for place, dancer in kept.items())
     assert all(abs(x) <= 50_000 and abs(y) <= 50_000 for frame in frames for x, y in frame)
     for before, after in zip(frames, frames[1:]):
         check_count(before, after, speed)
@@ -86,3 +90,11 @@ company = block(40, 25, 1000)
 check_refusal(800, company, [(4, [(x, y + 30_000) for x, y in company])], range(1000))
 far_corners = [(-50_000, -50_000), *company[1:-1], (50_000, 50_000)]
 check_refusal(800, company, [(32, far_corners)], [0, 999])
+
+# One of a thousand goes from corner to corner, which is too far for one transition.
+wide = block(40, 25, 2200)
+check_show(800, block(40, 25, 1500), [(64, block(25, 40, 2200)), (64, wide)], {wide[-1]: 0})
+
+# Two of two hundred can't get to each other's corners, and nobody else is named.
+troupe = block(20, 10, 2000)
+check_refusal(800, troupe, [(8, troupe)] * 3, [0, 199], {troupe[-1]: 0, troupe[0]: 199})
