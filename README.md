@@ -24,6 +24,21 @@ Use any unit, with up to three decimal places. List as many formations as you li
 with one spot for every dancer. The `stage` line is optional. Without it, dancers stay inside the
 smallest rectangle around the file's places, which may leave less room for detours than you have.
 
+A spot can be kept for a dancer or a group:
+
+    group Reds
+    member Ann
+    member Bo
+
+    formation Bow in 8 counts
+    spot 0 0 for Mary Jo      # she takes this one, and no other
+    spot 2 0 for Reds         # any member
+    spot 4 0                  # anyone
+
+A `member` joins the latest `group`, and a dancer may be in several. Names match regardless of case,
+and may be used before they're declared. It's a mistake if a formation's kept spots can't all go to
+different dancers.
+
 ## The sheets
 
     Ann
@@ -50,7 +65,16 @@ be far enough apart on both counts, but not between them:
 
 If spots are out of reach, the refusal tells of each shortage and its nearest miss. Everyone whom it
 doesn't name could have a spot of their own in reach. A far dancer and a far spot can count as one
-shortage, so you may only hear of the spot once you've moved the dancer.
+shortage, so you may only hear of the spot once you've moved the dancer. A shortage counts only the
+spots that a dancer may take:
+
+    No safe plan exists for transition 1, from the start to Solo.
+    Dancers in trouble: Ann
+      Ann from (0, 0) can reach no spot in 1 count, of those that they may take.
+      The nearest miss is Ann from (0, 0), who needs 3 counts to reach spot 2 (3, 0) kept for Ann.
+
+The transition that's named is the first at which the show, cut off there, couldn't be planned. If
+its kept spots call for an earlier move that couldn't be made safe, the lines tell of that move.
 
 The exit code is 0 with sheets, 1 with no safe plan, 2 for a mistake in the file or the command, and
 3 if the sheets couldn't be written.
@@ -62,7 +86,17 @@ straight there. If that isn't safe, paths may bend half way, then at the quarter
 every count, while those who come too close are pushed apart. If that fails, the dancers in trouble
 try other spots. A thousand dancers take a few seconds for each transition, and longer to give up.
 
-"No safe plan **exists**" means that places are too close together or out of reach. "No safe plan
+With kept spots, it first shares out the spots of all the formations together, for the least sum of
+squares that it can find with every walk in reach. If spots are kept for just one dancer, it's sure
+to find a way in reach if there is one. With more dancers or groups, they trade stretches of their
+routes, and **it gives up after 1,000 rounds of trading, or sooner in a large show**: about 2,500
+trades for 100 dancers, and 4 for 1,000. If dancers then can't get past each other, it shares the
+spots out again up to 150 times, or until it has tested 60 million steps. With kept spots, a thousand
+dancers take about twice as long, and up to a minute to be refused after two transitions.
+
+"No safe plan **exists**" means that places are too close together, or that spots are out of reach
+whoever took which before. With kept spots, that's said if they'd be out of reach even were none
+kept, or even if each dancer had their pick of the earlier spots that they may take. "No safe plan
 **was found**" means that the search gave up, and there may be a plan all the same. It misses most
 when dancers stand at exactly the least distance against the stage's edge, which is where a file
 with no `stage` line puts them. So try a larger stage or slightly wider spacing first. More counts
@@ -73,10 +107,13 @@ or more speed usually help too, but a move that's planned in a few counts can be
 **Proved of the sheets,** from the bytes that are read to the bytes that are printed:
 - The plan is for the file's own speed, distance, stage, dancers and formations, and no line of the
   file is passed over. What a number's spelling means is left to the standard library.
+- A spot is kept just if its line says so, and for the dancer or the listed members of the group that
+  it names. Which spellings are the same name is left to the standard library too.
 - No step is longer than the top speed.
 - No two dancers are ever closer than the least distance, on a count or at any fraction of one.
 - Everyone begins at their starting place, and has a place on the stage for every count.
-- On a formation's last count, each of its spots has exactly one dancer.
+- On a formation's last count, each of its spots has exactly one dancer. A kept spot has the dancer
+  it's kept for, or a member of its group.
 - Each sheet has its dancer's name, and then a row for every count, which begins with that count and
   the plan's exact `x` and `y`.
 - Nothing is printed until the whole show has been planned, and for a show, the exit code is 0 just
@@ -87,14 +124,15 @@ the plans that keep those rules, and the search is proved to find none that it w
 
 **Proved of a refusal:**
 - It comes with no sheets, gives the number of the transition in trouble, and names someone.
-- If it says that no safe plan **exists**, then no paths in whole thousandths can make that
-  transition, whoever took which spot before it.
+- If it says that no safe plan **exists**, then no safe paths in whole thousandths get as far as
+  that formation, whoever takes which of the spots that they may.
 - It names just the dancers in the trouble that was found, once each and in the file's order.
 - Places that are found too close are so, and no such pair is left out.
 - In a shortage, the dancers and spots are just those that can reach each other, there are too few
-  of one, and the nearest miss is the nearest. The counts that a dancer needs are the fewest that
-  cover the distance at the top speed.
-- When spots are out of reach, everyone who isn't named could have a spot of their own in reach.
+  of one, and the nearest miss is the nearest, all counting only spots that a dancer may take. The
+  counts that a dancer needs are the fewest that cover the distance at the top speed.
+- When spots are out of reach, everyone who isn't named could have a spot of their own that they may
+  take, in reach of where the best try left them.
 - If the search gave up, its faults are those of one try, and nobody at fault in it is left out.
 
 The proofs stop at those findings. Putting them into the indented lines is only tested.
@@ -104,9 +142,14 @@ The proofs stop at those findings. Putting them into the indented lines is only 
 - That an odd line break, such as a lone CR, can't hide a line. The proofs only know LF and CR LF.
 - That the search finds a plan, that it prefers the least walking, and that it ends without a panic.
   Its arithmetic is checked as it runs, so an overflow would stop it before any sheet is printed.
+- Looking ahead: that one dancer's kept spots are never refused for reach when there's a way, and that
+  "exists" is said when a dancer can't get to their own spot by any earlier ones. Both are tested on
+  small shows against trying every way. So is that a group loses none of its members.
+- That dancers can trade places, reverse a line and cross a ring.
 - A sheet's `step` column, and the formation and spot that are named beside it.
-- The formations' names in a refusal, which transition and which kind of trouble come first, which
-  side a shortage is told from, and that two wings are reported just as each is alone.
+- The formations' names in a refusal and whom it says a spot is kept for, which transition and which
+  kind of trouble come first, which side a shortage is told from, and that two wings are reported
+  just as each is alone.
 
 The tests read the sheets and refusals of random shows, from thousandths to the largest stage, and
 judge them with code of their own. That uses whole numbers, and finds the very instant when two
