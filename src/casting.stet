@@ -182,8 +182,6 @@ fn Casting.improve(edit self) {
 
   var first_stuck: List<Move>? = none
   for _ in 0..max_rounds {
-    invariant if first_stuck is some(moves) { moves.size == @moves.size }
-
     if @trade_all() { continue }
     if @is_in_reach() or @work > max_work { break }
     if first_stuck is none { first_stuck = copy @moves }

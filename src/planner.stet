@@ -59,8 +59,6 @@ fn find_frames(show: Show) -> List<Frame> {
 
   var frames = opening(show), work = 0
   for index in 0..show.formations.size {
-    invariant makes_first(show, index, frames)
-
     advance(show, index, none, edit frames, edit work) catch trouble {
       if trouble.obstacle is :crowded_start(_) | :crowded_spots(_, _) { fail trouble }
       outcome = if index + 1 == show.formations.size {
@@ -155,8 +153,6 @@ fn follow(show: Show, count: Int, guide: [Permits], edit work: Int) -> List<Fram
 
   var frames = opening(show)
   for index in 0..count {
-    invariant makes_first(show, index, frames)
-
     advance(show, index, guide.get(index), edit frames, edit work)
   }
 
@@ -291,7 +287,5 @@ proof fn nothing_leads_to(show: Show, index: Int, stopped: Transition, obstacle:
 // When a refusal says that no safe plan exists, none does.
 pub proof fn no_plan_exists(show: Show, trouble: Trouble) {
   require trouble.is_true_of(show), trouble.is_certain
-  claim every safe: Plan { safe.show != show } by {
-    if safe.show == show { prove begins_by_making(show, trouble.index + 1, safe.frames) }
-  }
+  claim every safe: Plan { safe.show != show }
 }

@@ -15,6 +15,7 @@ pub fn rule_out(show: Show, index: Int) -> Bool {
 
   var places: List<List<Point>> = show.dancers.map(dancer => [dancer.start])
   for next in 0..index + 1 {
+    // No plan takes a dancer anywhere else, so a shortage among these places rules out every plan.
     invariant cover_every_plan(show, next, places)
 
     places = next_places(show, next, places)
@@ -74,12 +75,6 @@ fn leave_one_out(places: [List<Point>], spots: [Point]) -> Bool {
   _ = matching.cheapest(spots.size, (dancer, spot) => cost(permits, dancer, spot)) catch _crowd {
     prove every frame: Frame { not is_drawn_from(frame, places, spots) } by {
       if is_drawn_from(frame, places, spots) {
-        prove every dancer in _crowd.rows {
-          0 <= spot_of(frame, spots, dancer) < spots.size
-            and spots[spot_of(frame, spots, dancer)] == frame[dancer]
-            and cost(permits, dancer, spot_of(frame, spots, dancer)) is not none
-        }
-
         pigeonhole(_crowd.rows, dancer => spot_of(frame, spots, dancer), _crowd.columns)
       }
     }

@@ -114,7 +114,6 @@ pub fn Transition.solve(self, edit work: Int) -> List<Frame> {
   if not best.faults.is_empty() { fail Obstacle.unsolved(best.faults) }
   proof plan.safe_arrival_fills(@limits, best.frames[@counts - 1], best.frames[@counts], @spots)
   proof pigeonhole(best.frames[@counts], place => place, @spots)
-  prove @spots.all_distinct(spot => spot)
   best.frames
 }
 

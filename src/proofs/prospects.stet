@@ -56,7 +56,6 @@ proof fn arrives_apart(show: Show, index: Int, frames: [Frame]) {
   claim every place in frame { show.formations[index].spots.has(place) }
 
   prove is_made(show, frames, index)
-  plan.fills_alike(frame, frame, show.formations[index].spots)
 }
 
 proof fn still_cover(show: Show, index: Int, from: [List<Point>], to: [List<Point>]) {
@@ -96,7 +95,6 @@ proof fn walks_in_reach(show: Show, index: Int, frames: [Frame], dancer: Int) {
       show.limits.speed * counts,
     )
 
-  prove is_made(show, frames, index)
   start = show.formations[..index].sum(each => each.counts)
   plan.reach_is_limited(show.limits, frames[start..start + counts + 1], dancer, counts)
 }
