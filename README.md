@@ -92,7 +92,7 @@ to find a way in reach if there is one. With more dancers or groups, they trade 
 routes, and **it gives up after 1,000 rounds of trading, or sooner in a large show**: about 2,500
 trades for 100 dancers, and 4 for 1,000. If dancers then can't get past each other, it shares the
 spots out again up to 150 times, or until it has tested 60 million steps. With kept spots, a thousand
-dancers take about twice as long, and up to a minute to be refused after two transitions.
+dancers take several times as long, and up to a minute to be refused after two transitions.
 
 "No safe plan **exists**" means that places are too close together, or that spots are out of reach
 whoever took which before. With kept spots, that's said if they'd be out of reach even were none
@@ -144,7 +144,8 @@ The proofs stop at those findings. Putting them into the indented lines is only 
   Its arithmetic is checked as it runs, so an overflow would stop it before any sheet is printed.
 - Looking ahead: that one dancer's kept spots are never refused for reach when there's a way, and that
   "exists" is said when a dancer can't get to their own spot by any earlier ones. Both are tested on
-  small shows against trying every way. So is that a group loses none of its members.
+  small shows against trying every way.
+- That everyone who's listed in a group is taken for a member of it.
 - That dancers can trade places, reverse a line and cross a ring.
 - A sheet's `step` column, and the formation and spot that are named beside it.
 - The formations' names in a refusal and whom it says a spot is kept for, which transition and which
