@@ -1,12 +1,9 @@
 # Notes
 
 ## Open questions
-- Which transition is named if a kept spot can only be reached by way of an earlier move that the
-  search can't make safe? The kept spot's, as the show cut off before it has a plan. But the lines
-  tell of that earlier move, with its own counts, since reach isn't what's wrong.
-- Must a refusal say "exists" whenever no earlier choice would help? That can take trying every
-  choice, so it's said in the cases that README.md lists. Other shortages get "was found", as when
-  two soloists both need the same earlier spot.
+- Should "reach" allow for `decimals`? At `speed 0.75` in tenths, the longest step along an axis is
+  0.7, so a walk of 3 takes 5 counts. Reach still goes by the speed alone: in 3 counts that dancer
+  "needs 4", and in 4 no plan "was found", as she "has to move too fast".
 
 ## What must always hold
 1. Nobody is asked to move faster than the top speed.
@@ -26,11 +23,17 @@
 10. "No safe plan exists" is never said of a show that has one.
 11. If spots are kept for just one dancer, a show is never refused for reach when its spots can be
     shared out with every walk in reach.
+12. Every `x` and `y` on a sheet has exactly the decimal places that the file asks for.
+13. A show with `decimals 3` gets the same sheets or refusal as with no `decimals` line, and what the
+    search does for fewer places changes neither.
 
 ## Other rules
 - Exactly the top speed, exactly the least distance and the very edge of the stage are all allowed.
-- A place on a sheet is a whole number of thousandths. So a slanting walk that needs the top speed
-  to within about a thousandth on every count may be refused.
+- Paths are planned in the sheets' own decimal places, so rules 1 to 5 hold of the printed numbers.
+  A show that has a plan in thousandths may be refused with fewer places.
+- A walk that needs the top speed to within the last decimal place on every count may be refused.
+- An even walk goes by the nearest places that can be printed, unless that would break a limit.
+- `decimals` takes a whole number, spelled as counts are, so `decimals 1.0` is a mistake.
 - A number that isn't a whole number of thousandths is refused, and never rounded. Any exact
   spelling will do, such as `1.2500` or `125e-2`.
 - A sheet's `step` is rounded down. Its `x` and `y` are exact.
@@ -39,7 +42,7 @@
   Starting places that are too close count as trouble in transition 1.
 - A shortage after the first transition is told from where the best try left the dancers.
 - A move that the search gives up on isn't tried in fewer counts.
-- The counts that a dancer "needs" don't allow for rounding to thousandths.
+- The counts that a dancer "needs" don't allow for rounding to the sheets' decimal places.
 - A refusal gives one kind of trouble. Starting places that are too close come before spots that
   are out of reach, and those come before spots that are too close.
 - A refusal names every dancer in trouble, once each and in the file's order. It gives at most ten
