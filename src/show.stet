@@ -1,6 +1,7 @@
 // What the choreographer asks for.
 import decimal
 import ./geometry { Coordinate, Length, Point, Step, is_no_longer_than, squared_distance }
+import ./grid { Decimals, max_decimals }
 import ./permits { Keeper }
 
 pub const max_counts = 10_000
@@ -18,8 +19,9 @@ pub data Formation { name: Name, counts: Counts, spots: List<Point> }
 // A rectangle, which includes its edges.
 pub data Stage { low: Point, high: Point } where low.x <= high.x and low.y <= high.y
 
-// `speed` is the longest step that anyone may take in one count.
-pub data Limits { speed: Length, distance: Length, stage: Stage }
+// `speed` is the longest step that anyone may take in one count. `decimals` is for the places on
+// the sheets, and the other limits may have more.
+pub data Limits { speed: Length, distance: Length, stage: Stage, decimals: Decimals = max_decimals }
 
 // `keepers` says, for each formation, whom each of its spots is kept for.
 pub data Show {
@@ -35,6 +37,10 @@ pub data Show {
     every dancer in dancers { limits.stage.has(dancer.start) },
     every formation in formations {
       every spot in formation.spots { limits.stage.has(spot) }
+    },
+    every dancer in dancers { grid.has(limits.decimals, dancer.start) },
+    every formation in formations {
+      every spot in formation.spots { grid.has(limits.decimals, spot) }
     }
 
 pub fn Limits.can_reach(self, from: Point, to: Point, counts: Int) -> Bool {

@@ -5,6 +5,7 @@ import ./file_meaning {
   give_kept_names, lines_of, lines_under, sets, sets_stage, spell_ends, spells,
 }
 import ./geometry { Coordinate, Length, Point, max_length }
+import ./grid { Decimals, max_decimals }
 import ./permits { Keeper }
 import ./roster { Group, Mention, Roster, are_named_by }
 import ./show { Counts, Dancer, Formation, Limits, Show, Stage, length_text, point_text }
@@ -22,6 +23,7 @@ type Draft {
   speed: Length? = none,
   distance: Length? = none,
   stage: Stage? = none,
+  decimals: Decimals? = none,
   dancers: List<Dancer> = [],
   groups: List<Group> = [],
   kinds_by_key: Map<Text, Text> = Map(),  // Whether each name is a "dancer" or a "group".
@@ -36,14 +38,22 @@ pub fn parse(text: Str) -> Show {
 
   check_line_breaks(text)
   lines = split_up(text)
+  decimals = peek_at_decimals(lines) else max_decimals
   var draft = Draft {}
   for index, words in lines {
-    draft.add(words, index + 1, proof_only(lines[..index])) catch e {
+    draft.add(words, index + 1, decimals, proof_only(lines[..index])) catch e {
       fail Mistake { line: index + 1, message: e.message }
     }
   }
 
   draft.finish(proof_only(lines))
+}
+
+// Places are held to the `decimals` line even before it comes, so that the first to break it is
+// the one that's named. A mistake in that line is reported in its turn.
+fn peek_at_decimals(lines: [Line]) -> Decimals? {
+  words = try lines.first_where(line => line is ["decimals", ..])
+  read_decimals(words[1..]) catch _ { return none }
 }
 
 // An editor may begin a new line at any of these. What follows would look like a line of its own,
@@ -67,7 +77,13 @@ pub fn split_up(text: Str) -> List<Line> {
 }
 
 // `earlier` has the lines that have been added so far.
-fn Draft.add(edit self, words: Line, line: Int, earlier: ProofOnly<List<Line>>) {
+fn Draft.add(
+  edit self,
+  words: Line,
+  line: Int,
+  decimals: Decimals,
+  earlier: ProofOnly<List<Line>>,
+) {
   proved require @is_from(earlier), @has_its_places()
   claim if succeeds { @is_from(earlier + [words]) and @has_its_places() }
 
@@ -80,13 +96,14 @@ fn Draft.add(edit self, words: Line, line: Int, earlier: ProofOnly<List<Line>>) 
     "speed" => set_once(edit @speed, keyword, read_length(keyword, rest))
     "distance" => set_once(edit @distance, keyword, read_length(keyword, rest))
     "stage" => set_once(edit @stage, keyword, read_stage(rest))
-    "dancer" => @add_dancer(rest, line)
+    "decimals" => set_once(edit @decimals, "number of decimal places", read_decimals(rest))
+    "dancer" => @add_dancer(rest, line, decimals)
     "group" => @add_group(rest, line)
     "member" => @add_member(rest, line)
     "formation" => @add_formation(rest, line)
-    "spot" => @add_spot(rest, line)
+    "spot" => @add_spot(rest, line, decimals)
     else => {
-      keywords = "speed, distance, stage, dancer, group, member, formation or spot"
+      keywords = "speed, distance, stage, decimals, dancer, group, member, formation or spot"
       fail BadLine { message: "expected {keywords}, but found \"{keyword}\"" }
     }
   }
@@ -97,10 +114,10 @@ fn set_once<T>(edit setting: T?, keyword: Str, take value: T) {
   setting = value
 }
 
-fn Draft.add_dancer(edit self, words: [Str], line: Int) {
+fn Draft.add_dancer(edit self, words: [Str], line: Int, decimals: Decimals) {
   [_, .., "at", x, y] = words else fail expected("dancer NAME at X Y")
   name = read_name(words[..words.size - 3])
-  start = read_point(x, y)
+  start = read_point(x, y, decimals)
   declare(edit @kinds_by_key, name, "dancer")
   @dancers.push(Dancer { name, start })
   @places.push((start, line))
@@ -143,14 +160,14 @@ fn Draft.add_formation(edit self, words: [Str], line: Int) {
   @kept_for.push([])
 }
 
-fn Draft.add_spot(edit self, words: [Str], line: Int) {
+fn Draft.add_spot(edit self, words: [Str], line: Int, decimals: Decimals) {
   [x, y, ..] = words else fail expected("spot X Y")
   kept_for = read_kept_for(words[2..], line)
   if @formations.is_empty() {
     fail BadLine { message: "a spot has to come after its formation" }
   }
 
-  spot = read_point(x, y)
+  spot = read_point(x, y, decimals)
   @formations[@formations.size - 1].spots.push(spot)
   @kept_for[@kept_for.size - 1].push(kept_for)
   @places.push((spot, line))
@@ -194,7 +211,7 @@ fn Draft.finish(self, lines: ProofOnly<List<Line>>) -> Show {
   }
 
   Show {
-    limits: Limits { speed, distance, stage },
+    limits: Limits { speed, distance, stage, decimals: @decimals else max_decimals },
     dancers: @dancers,
     formations: @formations,
     keepers: @keepers(),
@@ -224,25 +241,32 @@ fn read_stage(words: [Str]) -> Stage {
   }
 
   [x1, y1, "to", x2, y2] = words else fail expected("stage X Y to X Y")
-  Stage.around([read_point(x1, y1), read_point(x2, y2)])
+  Stage.around([read_point(x1, y1, max_decimals), read_point(x2, y2, max_decimals)])
 }
 
 fn read_length(keyword: Str, words: [Str]) -> Length {
   [word] = words else fail expected("{keyword} LENGTH")
-  Length.of(read_number(word)) else fail BadLine { message: "the {keyword} has to be more than 0" }
+  Length.of(read_number(word, max_decimals))
+    else fail BadLine { message: "the {keyword} has to be more than 0" }
 }
 
-fn read_point(x: Str, y: Str) -> Point { Point { x: read_number(x), y: read_number(y) } }
+fn read_decimals(words: [Str]) -> Decimals {
+  [word] = words else fail expected("decimals N")
+  if word.to_int() is some(number) and Decimals.of(number) is some(decimals) { return decimals }
+  fail BadLine { message: "\"{word}\" isn't 0, 1, 2 or 3 decimal places" }
+}
 
-fn read_number(word: Str) -> Coordinate {
+fn read_point(x: Str, y: Str, decimals: Decimals) -> Point {
+  Point { x: read_number(x, decimals), y: read_number(y, decimals) }
+}
+
+fn read_number(word: Str, decimals: Decimals) -> Coordinate {
   claim if succeeds { spells(word, result) }
 
-  show.read_coordinate(word) else {
-    most = length_text(max_length)
-    fail BadLine {
-      message: "\"{word}\" isn't a number from -{most} to {most} with at most 3 decimal places",
-    }
-  }
+  if show.read_coordinate(word) is some(number) and grid.fits(decimals, number) { return number }
+  most = length_text(max_length)
+  places = decimals.with_noun("decimal place", "decimal places")
+  fail BadLine { message: "\"{word}\" isn't a number from -{most} to {most} with at most {places}" }
 }
 
 fn read_counts(word: Str) -> Counts? { Counts.of(try word.to_int()) }

@@ -64,7 +64,7 @@ test "with no stage line, the stage just fits the places" {
 
 test "a line of the wrong form is refused" {
   expect mistake_with("speed", "sped")
-    == `2: expected speed, distance, stage, dancer, group, member, formation or spot, but found "sped"`
+    == `2: expected speed, distance, stage, decimals, dancer, group, member, formation or spot, but found "sped"`
   expect mistake_with("1.5", "1.5 m") == `2: expected "speed LENGTH"`
   expect mistake_with(" to ", " ") == `4: expected "stage X Y to X Y"`
   expect mistake_with("Ann ", "") == `6: expected "dancer NAME at X Y"`
@@ -104,6 +104,37 @@ test "a group may come before its dancers, and a dancer may be in several" {
 
 // The first of these lines is line 11.
 fn mistake_after(lines: Str) -> Text { mistake("{duet}\n{lines.replace(", ", "\n")}") }
+
+test "the decimals line may come anywhere, and means 3 if it's left out" {
+  whole = duet.replace("1.25", "1").replace("4.001", "4.000").lines()
+  (decimals, at) = (each(0..4), each(0..11))
+  text = "{whole[..at].join("\n")}\ndecimals {decimals}\n{whole[at..].join("\n")}"
+  expect parse(text).limits.decimals == decimals
+  expect parse("{duet}\ndecimals 3") == parse(duet)
+}
+
+test "a mistake in the decimals line is refused" {
+  expect mistake_after(each("decimals", "decimals 3 3")) == `11: expected "decimals N"`
+  value = each("4", "-1", "1.0", "one", "99999999999999999999")
+  expect mistake_after("decimals {value}") == "11: \"{value}\" isn't 0, 1, 2 or 3 decimal places"
+  expect mistake_after("decimals 3, decimals {each(3, 0)}")
+    == "12: the number of decimal places is given twice"
+}
+
+test "the first place that needs more decimal places is refused" {
+  range = "isn't a number from -100000 to 100000 with at most"
+  expect mistake_after("decimals 0") == "7: \"1.25\" {range} 0 decimal places"
+  expect mistake_after("decimals 2") == "10: \"4.001\" {range} 2 decimal places"
+  expect mistake("decimals 1\n{duet}") == "8: \"1.25\" {range} 1 decimal place"
+
+  // The later spot would be a mistake with any number of them.
+  expect mistake_after("spot 0 0.0001, decimals 1") == "7: \"1.25\" {range} 1 decimal place"
+}
+
+test "the limits may have more decimal places than the sheets, and zeros need none" {
+  limits = "speed 1.125, distance 0.001, stage -8.125 -8 to 8 8.001, decimals 1"
+  expect mistake(show_text(limits, "1.500 -0.10", [(1, "150e-2 -0.000")])) == "no mistake"
+}
 
 test "a mistake in a group is refused" {
   expect mistake_after("group") == `11: expected "group NAME"`
