@@ -1,6 +1,6 @@
 // The places that a sheet can show with so many decimal places. Paths are planned on this grid, and
 // not rounded for printing, since rounding a safe path can make it too fast or too close.
-import ./geometry { Point }
+import ./geometry { Coordinate, Point }
 
 pub const max_decimals = 3
 
@@ -19,4 +19,10 @@ pub fn fits(decimals: Decimals, thousandths: Int) -> Bool { thousandths % spacin
 
 pub fn has(decimals: Decimals, place: Point) -> Bool {
   fits(decimals, place.x) and fits(decimals, place.y)
+}
+
+// Returns the nearest line from `low` to `high`, which needn't be on the grid themselves.
+pub fn nearest(decimals: Decimals, wanted: F64, low: Coordinate, high: Coordinate) -> Coordinate {
+  unit = spacing(decimals)
+  (wanted / F64(unit)).round().to_int_clamped(low.ceil_div(unit), high.floor_div(unit)) * unit
 }

@@ -2,13 +2,14 @@
 // push: the places are whole numbers again before anything is tested.
 import ./faults { Breach }
 import ./geometry { Point, Step }
+import ./grid
 import ./plan { is_on_stage }
-import ./show { Limits, Stage }
+import ./show { Limits }
 
 // A push goes this much further than it has to, which settles a crowd in far fewer rounds.
 const overshoot = 1.5
 
-// It's also longer by this many thousandths, so that rounding can't undo it.
+// It's also longer by this many of the grid's spaces, so that rounding can't undo it.
 const margin = 1.0
 
 // A stretch of counts in which everyone goes straight. An end that's a formation can't be moved.
@@ -50,9 +51,9 @@ fn shorten(limits: Limits, leg: Leg, edit from: Point, edit to: Point) {
   forward = step.direction() else panic("a step that's too long has a direction")
   excess = step.length() - F64(limits.speed * leg.counts)
   free_ends = if leg.is_start_free and leg.is_end_free { 2.0 } else { 1.0 }
-  pull = overshoot * excess / free_ends + margin
-  if leg.is_start_free { push(limits.stage, edit from, forward.times(pull)) }
-  if leg.is_end_free { push(limits.stage, edit to, forward.times(-pull)) }
+  pull = overshoot * excess / free_ends + margin * spacing(limits)
+  if leg.is_start_free { push(limits, edit from, forward.times(pull)) }
+  if leg.is_end_free { push(limits, edit to, forward.times(-pull)) }
 }
 
 // Pushes two dancers apart at the instant when they're nearest, each by half.
@@ -80,27 +81,31 @@ fn separate(limits: Limits, leg: Leg, a: Int, b: Int, edit before: [Point], edit
   if strongest == 0.0 { return }
   least = F64(limits.distance)
   total = 2.0 * (start_leverage * start_leverage + end_leverage * end_leverage)
-  size = min(overshoot * (least - gap.length()) * strongest / total, least / 2.0) + margin
+  size = min(overshoot * (least - gap.length()) * strongest / total, least / 2.0)
+    + margin * spacing(limits)
 
   if leg.is_start_free {
     at_start = away.times(size * start_leverage / strongest)
-    push(limits.stage, edit before[a], at_start)
-    push(limits.stage, edit before[b], at_start.times(-1.0))
+    push(limits, edit before[a], at_start)
+    push(limits, edit before[b], at_start.times(-1.0))
   }
 
   if leg.is_end_free {
     at_end = away.times(size * end_leverage / strongest)
-    push(limits.stage, edit after[a], at_end)
-    push(limits.stage, edit after[b], at_end.times(-1.0))
+    push(limits, edit after[a], at_end)
+    push(limits, edit after[b], at_end.times(-1.0))
   }
 }
 
-// A dancer who is pushed against the edge of the stage slides along it.
-fn push(stage: Stage, edit place: Point, by: Vector) {
-  claim stage.has(place)
+fn spacing(limits: Limits) -> F64 { F64(grid.spacing(limits.decimals)) }
 
+// A dancer who is pushed against the edge of the stage slides along it.
+fn push(limits: Limits, edit place: Point, by: Vector) {
+  claim limits.stage.has(place)
+
+  Limits { stage, decimals, .. } = limits
   place = Point {
-    x: (F64(place.x) + by.x).round().to_int_clamped(stage.low.x, stage.high.x),
-    y: (F64(place.y) + by.y).round().to_int_clamped(stage.low.y, stage.high.y),
+    x: grid.nearest(decimals, F64(place.x) + by.x, stage.low.x, stage.high.x),
+    y: grid.nearest(decimals, F64(place.y) + by.y, stage.low.y, stage.high.y),
   }
 }

@@ -4,6 +4,7 @@
 // quarters, and so on down to every count, so dancers get no more bends than the search needs.
 import ./faults { Fault, is_fault_of, leave_nobody_out }
 import ./geometry { Point }
+import ./grid { Decimals }
 import ./nudge { Leg }
 import ./plan { Frame, is_on_stage, obeys_limits }
 import ./show { Counts, Limits }
@@ -47,7 +48,7 @@ pub fn lay_out(limits: Limits, from: Frame, to: Frame, counts: Counts) -> Attemp
   loop {
     invariant every bend in bends { has_everyone(limits, from.size, bend.frame) }
 
-    frames = fill_in(bends)
+    frames = fill_in(limits.decimals, bends)
     found = faults.find(limits, frames)
     work += counts * from.size
     if found.is_empty() or bends.size == frames.size {
@@ -123,7 +124,7 @@ fn settle(limits: Limits, edit bends: [Bend], edit work: Int) {
 }
 
 // Returns a frame for every count, going from each bend to the next at an even pace.
-fn fill_in(bends: [Bend]) -> List<Frame> {
+fn fill_in(decimals: Decimals, bends: [Bend]) -> List<Frame> {
   proved require are_in_order(bends), every bend in bends { bend.frame.size == bends[0].frame.size }
   spec last = bends[bends.size - 1]
   claim result.size == last.count + 1
@@ -142,7 +143,7 @@ fn fill_in(bends: [Bend]) -> List<Frame> {
 
     counts = bends[end].count - bends[end - 1].count
     for count in 1..=counts {
-      frames.push(between(bends[end - 1].frame, bends[end].frame, count, counts))
+      frames.push(between(decimals, bends[end - 1].frame, bends[end].frame, count, counts))
     }
   }
 
@@ -151,7 +152,7 @@ fn fill_in(bends: [Bend]) -> List<Frame> {
 
 // This rounds how far each dancer has come, and not where they are, so that dancers who move in
 // parallel keep exactly their spacing.
-fn between(from: [Point], to: [Point], count: Int, counts: Int) -> Frame {
+fn between(decimals: Decimals, from: [Point], to: [Point], count: Int, counts: Int) -> Frame {
   proved require from.size == to.size, 1 <= count <= counts
   claim result.size == from.size and (count < counts or result == to)
   claim every limits: Limits {
@@ -159,14 +160,17 @@ fn between(from: [Point], to: [Point], count: Int, counts: Int) -> Frame {
   }
 
   List.filled_by(from.size, dancer => Point {
-    x: from[dancer].x + share(to[dancer].x - from[dancer].x, count, counts),
-    y: from[dancer].y + share(to[dancer].y - from[dancer].y, count, counts),
+    x: from[dancer].x + share(decimals, to[dancer].x - from[dancer].x, count, counts),
+    y: from[dancer].y + share(decimals, to[dancer].y - from[dancer].y, count, counts),
   })
 }
 
-fn share(length: Int, count: Int, counts: Int) -> Int {
+fn share(decimals: Decimals, length: Int, count: Int, counts: Int) -> Int {
   proved require 1 <= count <= counts
   claim min(length, 0) <= result <= max(length, 0) and (count < counts or result == length)
 
-  length.mul_div(count, counts, :half_even) else panic("a share is no more than the whole")
+  unit = grid.spacing(decimals)
+  spaces =
+    length.mul_div(count, counts * unit, :half_even) else panic("a share is no more than the whole")
+  spaces * unit
 }

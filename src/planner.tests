@@ -155,3 +155,20 @@ test "if the cheapest casting has no safe paths, dancers go by other spots" {
   found = planned(limits, "0 2, 3 0, 2 1", [(1, "1 1, 2 3, 1 2"), (1, "3 2 for A, 2 0, 2 2")])
   expect point_text(found.frames[2][0]) == "(3, 2)"
 }
+
+test "an even walk goes by the nearest places that can be printed" {
+  found = planned("speed 0.75, distance 1, decimals 1", "0 0", [(3, "1 -0.1")])
+  expect path(found, 0) == "(0, 0) (0.3, 0) (0.7, -0.1) (1, -0.1)"
+}
+
+test "a walk is refused if its printed steps would have to be too long" {
+  expect obstacle("speed 0.35, distance 1, decimals 2", "0 0", 3, "1 0") is none
+  expect obstacle("speed 0.35, distance 1, decimals 1", "0 0", 3, "1 0")
+    is :unsolved([Fault { breach: :too_fast(0), .. }])
+}
+
+test "a pass is refused if the only room for it can't be printed" {
+  limits = "speed 2, distance 1, stage -0.9 -0.9 to 4.9 0.9"
+  expect obstacle("{limits}, decimals 1", "0 0, 4 0", 4, "4 0 for A, 0 0") is none
+  expect obstacle("{limits}, decimals 0", "0 0, 4 0", 4, "4 0 for A, 0 0") is :unsolved(_)
+}
