@@ -15,6 +15,7 @@ pub data Asked {
   formations: List<(Int, List<Place>)>,
   groups: List<List<Int>> = [],         // These are called G0, G1 and so on.
   kept: Map<(Int, Int), Text> = Map(),  // The keys are a formation and a spot.
+  decimals: Int? = none,
 }
 
 pub type Flaw =
@@ -31,6 +32,12 @@ pub fn written(length: Int) -> Text {
   "{sign}{length.abs() / 1000}.{(length.abs() % 1000).zero_pad(3)}"
 }
 
+// A length as the sheets should have it, with the digits that they leave out cut off.
+fn Asked.printed(self, length: Int) -> Text {
+  text = written(length)
+  text[..text.size - 3 + (@decimals else 3)].trim_suffix(".")
+}
+
 fn places_text(places: [Place]) -> Text {
   places.map(((x, y)) => "{written(x)} {written(y)}").join(", ")
 }
@@ -39,7 +46,8 @@ pub fn letter(dancer: Int) -> Text { "{Char(u8('A' + dancer))}" }
 
 pub fn Asked.file(self) -> Text {
   (low, high) = (written(@low), written(@high))
-  limits = "speed {written(@speed)}, distance {written(@distance)}"
+  var limits = "speed {written(@speed)}, distance {written(@distance)}"
+  if @decimals is some(decimals) { limits.add(", decimals {decimals}") }
   formations = List.filled_by(@formations.size, index => {
     (counts, spots) = @formations[index]
     (
@@ -89,22 +97,23 @@ fn come_too_close(a: [Place], b: [Place], count: Int, least: Int) -> Bool {
   0 < along < drift and i128(across) * across < i128(least * least) * drift
 }
 
-fn read_length(word: Str) -> Int {
-  length = word.replace(".", "").to_int() else fail Flaw.misprinted
-  if written(length) != word { fail Flaw.misprinted }
+fn Asked.read_length(self, word: Str) -> Int {
+  digits = word.replace(".", "") + "0".repeat(3 - (@decimals else 3))
+  length = digits.to_int() else fail Flaw.misprinted
+  if @printed(length) != word { fail Flaw.misprinted }
   length
 }
 
-fn read_place(row: Str) -> Place {
+fn Asked.read_place(self, row: Str) -> Place {
   [_, x, y, ..] = row.words().list() else fail Flaw.misprinted
-  (read_length(x), read_length(y))
+  (@read_length(x), @read_length(y))
 }
 
 // Returns the words that belong after a count's place.
 fn Asked.remarks(self, path: [Place], count: Int) -> Text {
   if count == 0 { return "start" }
   squared = squared_gap(path[count - 1], path[count])
-  step = if squared == 0 { "hold" } else { written(squared.isqrt()) }
+  step = if squared == 0 { "hold" } else { @printed(squared.isqrt()) }
 
   var arrival = 0
   for index, (counts, spots) in @formations {
@@ -122,11 +131,11 @@ fn Asked.remarks(self, path: [Place], count: Int) -> Text {
 fn Asked.read_path(self, sheet: Str, dancer: Int) -> List<Place> {
   lines = sheet.lines()
   if lines.size != @formations.sum(((counts, _)) => counts) + 3 { fail Flaw.misprinted }
-  path = lines[2..].map(row => read_place(row))
+  path = lines[2..].map(row => @read_place(row))
 
   var expected: List<Text> = [letter(dancer), "count x y step"]
   for count, (x, y) in path {
-    expected.push("{count} {written(x)} {written(y)} {@remarks(path, count)}")
+    expected.push("{count} {@printed(x)} {@printed(y)} {@remarks(path, count)}")
   }
 
   if lines.map(line => line.words().list().join(" ")) != expected { fail Flaw.misprinted }
@@ -214,4 +223,13 @@ test "the judge sees who is on a kept spot" {
 test "the judge reads every word of a sheet" {
   (right, wrong) = each(("B", "C"), ("100.000", "100.001"), ("hold", "0.000"), ("spot 2", "spot 1"))
   expect dash_asked().check_sheets(dash.replace(right, wrong)) fails :misprinted
+}
+
+test "the judge counts the decimal places, and allows no minus sign on zero" {
+  tenths = Asked { ..dash_asked(), decimals: 1 }
+  sheets = dash.replace(".000", ".0")
+  expect tenths.check_sheets(sheets) succeeds
+  expect tenths.check_sheets(dash) fails :misprinted
+  expect tenths.check_sheets(sheets.replace(" 0.0", " -0.0")) fails :misprinted
+  expect dash_asked().check_sheets(sheets) fails :misprinted
 }

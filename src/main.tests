@@ -160,7 +160,13 @@ test "a show of any scale gets safe sheets, or is refused" (seed: u64) with scen
 }
 
 // Each dancer has to go where `to` says, whatever their order in the file.
-fn expect_crossing(seed: u64, take starts: List<Place>, counts: Int, to: fn(Place) -> Place) {
+fn expect_crossing(
+  seed: u64,
+  decimals: Int?,
+  take starts: List<Place>,
+  counts: Int,
+  to: fn(Place) -> Place,
+) {
   var rng = random.new(seed)
   rng.shuffle(edit starts)
   expect_safe(Asked {
@@ -171,19 +177,21 @@ fn expect_crossing(seed: u64, take starts: List<Place>, counts: Int, to: fn(Plac
     starts,
     formations: [(counts, starts.map(to))],
     kept: Map.of_pairs(List.filled_by(starts.size, dancer => ((0, dancer), letter(dancer)))),
+    decimals,
   })
 }
 
 test "two dancers trade places, and so do two rows of eight" (seed: u64) with scenarios {
   set_time_limit(120s)
   rows = List.filled_by(each(2, 16), dancer => (dancer / 2 * 2000, dancer % 2 * 4000))
-  expect_crossing(seed, rows, 8, ((x, y)) => (x, 4000 - y))
+  expect_crossing(seed, each(none, 1), rows, 8, ((x, y)) => (x, 4000 - y))
 }
 
 test "a line of eight reverses" (seed: u64) with scenarios {
   set_time_limit(120s)
   expect_crossing(
     seed,
+    each(none, 1),
     List.filled_by(8, dancer => (dancer * 1000, 0)),
     16,
     ((x, y)) => (7000 - x, y),
@@ -192,9 +200,11 @@ test "a line of eight reverses" (seed: u64) with scenarios {
 
 test "a ring of twelve crosses to the opposite spots" (seed: u64) with scenarios {
   set_time_limit(120s)
-  quarter: List<Place> = [(3000, 0), (2598, 1500), (1500, 2598)]
+  decimals: Int? = each(none, 1)
+  far = if decimals is none { 2598 } else { 2600 }
+  quarter: List<Place> = [(3000, 0), (far, 1500), (1500, far)]
   ring = quarter.flat_map(((x, y)) => [(x, y), (-y, x), (-x, -y), (y, -x)])
-  expect_crossing(seed, ring, 16, ((x, y)) => (-x, -y))
+  expect_crossing(seed, decimals, ring, 16, ((x, y)) => (-x, -y))
 }
 
 test "a soloist gets her spot, though another dancer is nearer" with scenarios {
@@ -248,5 +258,206 @@ test "kept spots that clash, or are for an unknown name, exit with 2" with scena
     )
     expect run_command("-", input: input.replace("for Ann", "for Zed"))
       == refusal("line 10: there's no dancer or group called Zed")
+  })
+}
+
+// Fewer decimal places
+
+fn expect_sheets(input: Str, stdout: Str) {
+  with_tool(() => {
+    expect run_command("-", input: input) == CommandResult { stdout }
+  })
+}
+
+test "an even walk in tenths" with scenarios {
+  input = """
+    speed 0.75
+    distance 0.8
+    decimals 1
+    dancer Ann at 0 1.5
+    formation Right in 3 counts
+    spot 1 1.500
+    """
+
+  stdout = """
+    Ann
+    count    x    y  step
+        0  0.0  1.5        start
+        1  0.3  1.5   0.3
+        2  0.7  1.5   0.4
+        3  1.0  1.5   0.3  Right, spot 1
+
+    """
+
+  expect_sheets(input, stdout)
+}
+
+test "in hundredths, a step is rounded down" with scenarios {
+  input = """
+    speed 1.125
+    distance 0.8
+    stage -8.125 -8 to 8 8
+    dancer Ann at 0 0
+    dancer Mary Jo at -5 0.25
+    formation Slant in 3 counts
+    spot 1 2
+    spot -5 0.25
+    formation Bow in 2 counts
+    spot -5 -0.75
+    spot 1 2 for Ann
+    decimals 2
+    """
+
+  stdout = """
+    Ann
+    count     x     y  step
+        0  0.00  0.00        start
+        1  0.33  0.67  0.74
+        2  0.67  1.33  0.74
+        3  1.00  2.00  0.74  Slant, spot 1
+        4  1.00  2.00  hold
+        5  1.00  2.00  hold  Bow, spot 2
+
+    Mary Jo
+    count      x      y  step
+        0  -5.00   0.25        start
+        1  -5.00   0.25  hold
+        2  -5.00   0.25  hold
+        3  -5.00   0.25  hold  Slant, spot 2
+        4  -5.00  -0.25  0.50
+        5  -5.00  -0.75  0.50  Bow, spot 1
+
+    """
+
+  expect_sheets(input, stdout)
+}
+
+test "whole numbers have no point" with scenarios {
+  input = """
+    speed 6
+    distance 3
+    decimals 0
+    dancer Bo at 0 0
+    formation Corner in 3 counts
+    spot 10 -4
+    """
+
+  stdout = """
+    Bo
+    count   x   y  step
+        0   0   0        start
+        1   3  -1     3
+        2   7  -3     4
+        3  10  -4     3  Corner, spot 1
+
+    """
+
+  expect_sheets(input, stdout)
+}
+
+test "zero has no minus sign, and a row that repeats is a hold" with scenarios {
+  input = """
+    speed 0.75
+    distance 0.8
+    decimals 1
+    dancer Ann at 0 0
+    formation Lean in 3 counts
+    spot -0.1 0
+    """
+
+  stdout = """
+    Ann
+    count     x    y  step
+        0   0.0  0.0        start
+        1   0.0  0.0  hold
+        2  -0.1  0.0   0.1
+        3  -0.1  0.0  hold  Lean, spot 1
+
+    """
+
+  expect_sheets(input, stdout)
+}
+
+test "three decimal places can be asked for" with scenarios {
+  input = """
+    speed 0.75
+    distance 0.8
+    decimals 3
+    dancer Ann at 0 0
+    formation Right in 3 counts
+    spot 1 0
+    """
+
+  stdout = """
+    Ann
+    count      x      y   step
+        0  0.000  0.000         start
+        1  0.333  0.000  0.333
+        2  0.667  0.000  0.334
+        3  1.000  0.000  0.333  Right, spot 1
+
+    """
+
+  expect_sheets(input, stdout)
+}
+
+test "too many decimal places exit with 2" with scenarios {
+  four = show_text("speed 1, distance 1, decimals 4", "0 0", [(3, "1 0")])
+  late = show_text("speed 1, distance 1", "0 0", [(3, "1.25 0")]) + "decimals 1"
+  with_tool(() => {
+    expect run_command("-", input: four) == refusal(`line 3: "4" isn't 0, 1, 2 or 3 decimal places`)
+    expect run_command("-", input: late) == refusal(
+      `line 5: "1.25" isn't a number from -100000 to 100000 with at most 1 decimal place`
+    )
+  })
+}
+
+test "a refusal keeps its three decimal places" with scenarios {
+  input = show_text("speed 0.75, distance 0.75, decimals 1", "0 0, 0.5 0.5", [(8, "-2 0, 2 0")])
+  with_tool(() => {
+    result = run_command("-", input: input)
+    expect result.exit_code == 1 and result.stdout == ""
+    expect result.stderr.contains("start 0.707 apart, and the least distance is 0.75.")
+  })
+}
+
+// The limits fall between the grid's lines, and are just a few of its spaces, so a path that was
+// rounded after it was checked would break them.
+test "with any decimal places, the sheets are safe as printed, or there are none" (seed: u64)
+    with scenarios {
+  set_time_limit(120s)
+  var rng = random.new(seed)
+  (decimals, unit) = each((0, 1000), (1, 100), (2, 10))
+  (edge, dancers) = (rng.between(2, 8), rng.between(1, 5))
+  frames = List.filled_by(rng.between(2, 3), _ => {
+    List.filled_by(dancers, _ => (rng.between(-edge, edge) * unit, rng.between(-edge, edge) * unit))
+  })
+
+  expect_safe_or_refused(Asked {
+    speed: rng.between(unit / 2, 4 * unit),
+    distance: rng.between(1, 3 * unit),
+    low: -edge * unit - rng.below(unit),
+    high: edge * unit + rng.below(unit),
+    starts: frames[0],
+    formations: frames[1..].map(spots => (rng.between(1, 8), spots)),
+    decimals,
+  })
+}
+
+test "a show with `decimals 3` gets the same answer as with no such line" (seed: u64)
+    with scenarios {
+  set_time_limit(120s)
+  var rng = random.new(seed)
+  asked = random_show(edit rng, 1500, 1, -750, 4500)
+  with_tool(() => {
+    expect run_command("-", input: Asked { ..asked, decimals: 3 }.file())
+      == run_command("-", input: asked.file())
+  })
+}
+
+test "the example can be planned in tenths" with scenarios {
+  with_tool(() => {
+    result = run_command("-", input: concat([octet, "decimals 1"]))
+    expect result.exit_code == 0 and result.stdout.count(" start\n") == 8
   })
 }

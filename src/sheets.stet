@@ -1,6 +1,7 @@
 // Writes a path sheet for each dancer. The columns are lined up here, and not by
 // `unicode.format_table`, so that the proof can follow each number to the page.
 import ./geometry { Point }
+import ./grid { Decimals }
 import ./plan { Plan }
 import ./show { column_text }
 
@@ -91,10 +92,16 @@ fn path_rows(plan: Plan, dancer: Int) -> List<Row> {
   claim result.size == plan.frames.size
   claim every count, row in result { row.tells(count, plan.frames[count][dancer]) }
 
+  decimals = plan.show.limits.decimals
   var rows = List.filled_by(plan.frames.size, count => {
     place = plan.frames[count][dancer]
-    step = if count == 0 { "" } else { step_text(plan.frames[count - 1][dancer], place) }
-    Row { count: "{count}", x: column_text(place.x), y: column_text(place.y), step }
+    step = if count == 0 { "" } else { step_text(decimals, plan.frames[count - 1][dancer], place) }
+    Row {
+      count: "{count}",
+      x: column_text(decimals, place.x),
+      y: column_text(decimals, place.y),
+      step,
+    }
   })
 
   rows[0].remark = "start"
@@ -121,8 +128,8 @@ fn Row.line(self, widths: Widths) -> Text {
   "{count}  {x}  {y}  {rest}"
 }
 
-fn step_text(from: Point, to: Point) -> Text {
+fn step_text(decimals: Decimals, from: Point, to: Point) -> Text {
   claim not result.has('\n')
 
-  if from == to { "hold" } else { column_text(geometry.distance(from, to)) }
+  if from == to { "hold" } else { column_text(decimals, geometry.distance(from, to)) }
 }

@@ -95,14 +95,16 @@ pub fn read_coordinate(text: Str) -> Coordinate? {
   Coordinate.of((try Units.read(text)).units)
 }
 
-// Writes all three decimal places, so that a column lines up.
-pub fn column_text(thousandths: Int) -> Text {
-  claim result == fixed_point_text(thousandths, 3)
+// Writes just so many decimal places, so that a column lines up. Any further ones are dropped.
+pub fn column_text(decimals: Decimals, thousandths: Int) -> Text {
+  claim result == fixed_point_text(thousandths / grid.spacing(decimals), decimals)
   claim result.size > 0 and every byte in result.bytes { byte > ' ' }
 
-  Units.units(thousandths).text()
+  decimal.text(thousandths / grid.spacing(decimals), decimals)
 }
 
-pub fn length_text(thousandths: Int) -> Text { column_text(thousandths).without_trailing_zeros() }
+pub fn length_text(thousandths: Int) -> Text {
+  column_text(max_decimals, thousandths).without_trailing_zeros()
+}
 
 pub fn point_text(point: Point) -> Text { "({length_text(point.x)}, {length_text(point.y)})" }

@@ -189,7 +189,7 @@ test "a missing line is named" {
 }
 
 test "a coordinate reads back as it's written" (thousandths: Coordinate) {
-  expect show.read_coordinate(show.column_text(thousandths)) == thousandths
+  expect show.read_coordinate(show.column_text(3, thousandths)) == thousandths
   expect show.read_coordinate(length_text(thousandths)) == thousandths
 }
 
