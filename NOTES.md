@@ -32,7 +32,8 @@
 - Paths are planned in the sheets' own decimal places, so rules 1 to 5 hold of the printed numbers.
   A show that has a plan in thousandths may be refused with fewer places.
 - A walk that needs the top speed to within the last decimal place on every count may be refused.
-- An even walk goes by the nearest places that can be printed, unless that would break a limit.
+- If everyone can safely walk evenly by the nearest places that can be printed, they do. Otherwise a
+  place is rounded from the bends on either side of it, which are rounded too.
 - `decimals` takes a whole number, spelled as counts are, so `decimals 1.0` is a mistake.
 - A number that isn't a whole number of thousandths is refused, and never rounded. Any exact
   spelling will do, such as `1.2500` or `125e-2`.

@@ -1,16 +1,17 @@
 // Mends one breach by moving the dancers in it as little as will do. Floats only choose where to
 // push: the places are whole numbers again before anything is tested.
+import random
 import ./faults { Breach }
 import ./geometry { Point, Step }
-import ./grid
+import ./grid { Decimals, max_decimals }
 import ./plan { is_on_stage }
 import ./show { Limits }
 
 // A push goes this much further than it has to, which settles a crowd in far fewer rounds.
 const overshoot = 1.5
 
-// It's also longer by this many of the grid's spaces, so that rounding can't undo it.
-const margin = 1.0
+// It's also longer by this many thousandths, so that rounding can't keep undoing it.
+fn margin(limits: Limits) -> F64 { max(1.0, 0.1 * F64(grid.spacing(limits.decimals))) }
 
 // A stretch of counts in which everyone goes straight. An end that's a formation can't be moved.
 pub data Leg { counts: Int, is_start_free: Bool, is_end_free: Bool }
@@ -33,31 +34,46 @@ fn Vector.direction(self) -> Vector? {
 }
 
 // An earlier push may have mended the breach already, and then this does nothing.
-pub fn mend(limits: Limits, leg: Leg, breach: Breach, edit before: [Point], edit after: [Point]) {
+pub fn mend(
+  limits: Limits,
+  leg: Leg,
+  breach: Breach,
+  edit before: [Point],
+  edit after: [Point],
+  edit rng: random.Rng,
+) {
   claim leg.is_start_free or before == old before
   claim leg.is_end_free or after == old after
   claim if is_on_stage(limits, old before) { is_on_stage(limits, before) }
   claim if is_on_stage(limits, old after) { is_on_stage(limits, after) }
 
   match breach {
-    :too_fast(dancer) => shorten(limits, leg, edit before[dancer], edit after[dancer])
-    :too_close(a, b) => separate(limits, leg, a, b, edit before, edit after)
+    :too_fast(dancer) => shorten(limits, leg, edit before[dancer], edit after[dancer], edit rng)
+    :too_close(a, b) => separate(limits, leg, a, b, edit before, edit after, edit rng)
   }
 }
 
-fn shorten(limits: Limits, leg: Leg, edit from: Point, edit to: Point) {
+fn shorten(limits: Limits, leg: Leg, edit from: Point, edit to: Point, edit rng: random.Rng) {
   if limits.can_reach(from, to, leg.counts) { return }
   step = Vector.between(from, to)
   forward = step.direction() else panic("a step that's too long has a direction")
   excess = step.length() - F64(limits.speed * leg.counts)
   free_ends = if leg.is_start_free and leg.is_end_free { 2.0 } else { 1.0 }
-  pull = overshoot * excess / free_ends + margin * spacing(limits)
-  if leg.is_start_free { push(limits, edit from, forward.times(pull)) }
-  if leg.is_end_free { push(limits, edit to, forward.times(-pull)) }
+  pull = overshoot * excess / free_ends + margin(limits)
+  if leg.is_start_free { push(limits, edit from, forward.times(pull), edit rng) }
+  if leg.is_end_free { push(limits, edit to, forward.times(-pull), edit rng) }
 }
 
 // Pushes two dancers apart at the instant when they're nearest, each by half.
-fn separate(limits: Limits, leg: Leg, a: Int, b: Int, edit before: [Point], edit after: [Point]) {
+fn separate(
+  limits: Limits,
+  leg: Leg,
+  a: Int,
+  b: Int,
+  edit before: [Point],
+  edit after: [Point],
+  edit rng: random.Rng,
+) {
   (step_a, step_b) =
     (Step { from: before[a], to: after[a] }, Step { from: before[b], to: after[b] })
   if geometry.keep_apart(step_a, step_b, limits.distance) { return }
@@ -81,31 +97,45 @@ fn separate(limits: Limits, leg: Leg, a: Int, b: Int, edit before: [Point], edit
   if strongest == 0.0 { return }
   least = F64(limits.distance)
   total = 2.0 * (start_leverage * start_leverage + end_leverage * end_leverage)
-  size = min(overshoot * (least - gap.length()) * strongest / total, least / 2.0)
-    + margin * spacing(limits)
+  size = min(overshoot * (least - gap.length()) * strongest / total, least / 2.0) + margin(limits)
 
   if leg.is_start_free {
     at_start = away.times(size * start_leverage / strongest)
-    push(limits, edit before[a], at_start)
-    push(limits, edit before[b], at_start.times(-1.0))
+    push(limits, edit before[a], at_start, edit rng)
+    push(limits, edit before[b], at_start.times(-1.0), edit rng)
   }
 
   if leg.is_end_free {
     at_end = away.times(size * end_leverage / strongest)
-    push(limits, edit after[a], at_end)
-    push(limits, edit after[b], at_end.times(-1.0))
+    push(limits, edit after[a], at_end, edit rng)
+    push(limits, edit after[b], at_end.times(-1.0), edit rng)
   }
 }
 
-fn spacing(limits: Limits) -> F64 { F64(grid.spacing(limits.decimals)) }
+// Where a space of the grid is a good part of a step, pushes that always round the same way can
+// undo each other for ever. With this added, they round up or down by chance. Thousandths don't
+// need it.
+fn dither(decimals: Decimals, edit rng: random.Rng) -> F64 {
+  if decimals == max_decimals { 0.0 } else { (rng.float() - 0.5) * F64(grid.spacing(decimals)) }
+}
 
 // A dancer who is pushed against the edge of the stage slides along it.
-fn push(limits: Limits, edit place: Point, by: Vector) {
+fn push(limits: Limits, edit place: Point, by: Vector, edit rng: random.Rng) {
   claim limits.stage.has(place)
 
   Limits { stage, decimals, .. } = limits
   place = Point {
-    x: grid.nearest(decimals, F64(place.x) + by.x, stage.low.x, stage.high.x),
-    y: grid.nearest(decimals, F64(place.y) + by.y, stage.low.y, stage.high.y),
+    x: grid.nearest(
+      decimals,
+      F64(place.x) + by.x + dither(decimals, edit rng),
+      stage.low.x,
+      stage.high.x,
+    ),
+    y: grid.nearest(
+      decimals,
+      F64(place.y) + by.y + dither(decimals, edit rng),
+      stage.low.y,
+      stage.high.y,
+    ),
   }
 }

@@ -2,6 +2,7 @@
 //
 // Paths begin as straight lines. If those aren't safe, each may bend half way, then at the
 // quarters, and so on down to every count, so dancers get no more bends than the search needs.
+import random
 import ./faults { Fault, is_fault_of, leave_nobody_out }
 import ./geometry { Point }
 import ./grid { Decimals }
@@ -102,6 +103,9 @@ fn settle(limits: Limits, edit bends: [Bend], edit work: Int) {
   // Each leg goes by the index of the bend that ends it.
   last = bends.size - 1
   var is_due = List.filled_by(bends.size, end => end > 0)
+
+  // The seed is fixed, so that a file always gives the same sheets.
+  var rng = random.new(1)
   for _ in 0..max_rounds {
     if not is_due.has(true) { return }
     for end in 1..=last {
@@ -111,7 +115,7 @@ fn settle(limits: Limits, edit bends: [Bend], edit work: Int) {
       breaches = faults.breaches(limits, bends[end - 1].frame, bends[end].frame, counts)
       work += bends[end].frame.size
       for breach in breaches {
-        nudge.mend(limits, leg, breach, edit bends[end - 1].frame, edit bends[end].frame)
+        nudge.mend(limits, leg, breach, edit bends[end - 1].frame, edit bends[end].frame, edit rng)
       }
 
       if breaches.is_empty() {

@@ -74,7 +74,8 @@ test "with a count to spare, the same pass is made by a detour" {
 test "a block at exactly the least distance can change its shape" {
   block = "0 0, 1 0, 2 0, 3 0, 0 1, 1 1, 2 1, 3 1"
   turned = "1 -1, 2 -1, 1 0, 2 0, 1 1, 2 1, 1 2, 2 2"
-  expect obstacle("speed 0.5, distance 1", block, each(4, 7, 8, 33), turned) is none
+  limits = "speed 0.5, distance 1, {each("", "decimals 2", "decimals 1")}"
+  expect obstacle(limits, block, each(4, 7, 8, 33), turned) is none
 }
 
 test "steps that rounding would make too long are evened out" {
@@ -171,4 +172,14 @@ test "a pass is refused if the only room for it can't be printed" {
   limits = "speed 2, distance 1, stage -0.9 -0.9 to 4.9 0.9"
   expect obstacle("{limits}, decimals 1", "0 0, 4 0", 4, "4 0 for A, 0 0") is none
   expect obstacle("{limits}, decimals 0", "0 0, 4 0", 4, "4 0 for A, 0 0") is :unsolved(_)
+}
+
+test "a dancer who is too slow to cut a corner of the grid goes by its sides" {
+  found = planned("speed 1, distance 1, decimals 0", "0 0", [(8, "4 4")])
+  for count, frame in found.frames { expect frame[0].x + frame[0].y == 1000 * count }
+}
+
+test "two dancers can pass when a step is one space of the grid" {
+  limits = "speed 1, distance 1, stage -3 -3 to 7 3, decimals 0"
+  expect obstacle(limits, "0 0, 4 0", each(6, 8, 16), "4 0 for A, 0 0") is none
 }

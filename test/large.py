@@ -58,12 +58,19 @@ def check_refusal(speed, starts, formations, in_trouble, kept={}):
     assert run.stderr.splitlines()[1] == f"Dancers in trouble: {', '.join(others)} and {last}"
 
 
-def check_show(speed, starts, formations, kept={}):
+def read_length(cell, decimals):
+    assert len(cell.partition(".")[2]) == decimals, cell
+    return int(cell.replace(".", "")) * 10 ** (3 - decimals)
+
+
+def check_show(speed, starts, formations, kept={}, decimals=3):
     text = show_text(speed, starts, formations, kept)
+    if decimals != 3:
+        text += f"\ndecimals {decimals}"
     sheets = subprocess.check_output([os.environ["PROGRAM"], "-"], input=text, text=True)
 
     paths = [
-        [tuple(int(cell.replace(".", "")) for cell in row.split()[1:3]) for row in rows[2:]]
+        [tuple(read_length(cell, decimals) for cell in row.split()[1:3]) for row in rows[2:]]
         for rows in map(str.splitlines, sheets.split("\n\n"))
     ]
     frames = list(zip(*paths, strict=True))
@@ -84,6 +91,11 @@ check_show(800, block(40, 25, 1500), [(32, block(25, 40, 1200)), (32, block(40, 
 
 # The longest transition.
 check_show(10, block(4, 3, 1000), [(10_000, block(2, 6, 1000))])
+
+# Shows like those two with fewer decimal places. In the long one, a step is at most a hundredth.
+packing = [(32, block(25, 40, 1200)), (32, block(40, 25, 1000))]
+check_show(800, block(40, 25, 1600), packing, decimals=1)
+check_show(10, block(4, 3, 1000), [(10_000, block(2, 6, 1000))], decimals=2)
 
 # A thousand dancers are all named if none can reach a spot, but two far spots name just two.
 company = block(40, 25, 1000)
