@@ -13,6 +13,8 @@ pub spec fn describe(lines: [Line], show: Show) -> Bool {
   are_all_used(lines)
     and sets(lines, "speed", show.limits.speed)
     and sets(lines, "distance", show.limits.distance)
+    and (sets_decimals(lines, show.limits.decimals)
+      or lines_of(lines, "decimals").is_empty() and show.limits.decimals == 3)
     and give_dancers(lines, show.dancers)
     and give_formations(lines, show.formations)
     and give_keepers(lines, show)
@@ -48,8 +50,8 @@ spec fn member_lines(lines: [Line], groups: Int) -> List<Line> {
 pub spec fn are_all_used(lines: [Line]) -> Bool {
   spot_lines(lines, 0).is_empty() and member_lines(lines, 0).is_empty() and every line in lines {
     line.is_empty()
-      or line[0] is "speed" | "distance" | "stage" | "dancer" | "group" | "member" | "formation"
-        | "spot"
+      or line[0] is "speed" | "distance" | "stage" | "decimals" | "dancer" | "group" | "member"
+        | "formation" | "spot"
   }
 }
 
@@ -64,6 +66,10 @@ pub spec fn spell(x: Str, y: Str, point: Point) -> Bool {
 
 pub spec fn sets(lines: [Line], keyword: Str, length: Int) -> Bool {
   lines_of(lines, keyword) is [line] and line.size == 2 and spells(line[1], length)
+}
+
+pub spec fn sets_decimals(lines: [Line], decimals: Int) -> Bool {
+  lines_of(lines, "decimals") is [line] and line.size == 2 and parsed_int(line[1]) == decimals
 }
 
 pub spec fn sets_stage(lines: [Line], stage: Stage) -> Bool {

@@ -23,6 +23,8 @@ pub fn has(decimals: Decimals, place: Point) -> Bool {
 
 // Returns the nearest line from `low` to `high`, which needn't be on the grid themselves.
 pub fn nearest(decimals: Decimals, wanted: F64, low: Coordinate, high: Coordinate) -> Coordinate {
+  claim low <= result <= high and fits(decimals, result)
+
   unit = spacing(decimals)
   (wanted / F64(unit)).round().to_int_clamped(low.ceil_div(unit), high.floor_div(unit)) * unit
 }

@@ -4,7 +4,7 @@ import random
 import ./faults { Breach }
 import ./geometry { Point, Step }
 import ./grid { Decimals, max_decimals }
-import ./plan { is_on_stage }
+import ./plan { is_on_grid, is_on_stage }
 import ./show { Limits }
 
 // A push goes this much further than it has to, which settles a crowd in far fewer rounds.
@@ -46,6 +46,8 @@ pub fn mend(
   claim leg.is_end_free or after == old after
   claim if is_on_stage(limits, old before) { is_on_stage(limits, before) }
   claim if is_on_stage(limits, old after) { is_on_stage(limits, after) }
+  claim if is_on_grid(limits.decimals, old before) { is_on_grid(limits.decimals, before) }
+  claim if is_on_grid(limits.decimals, old after) { is_on_grid(limits.decimals, after) }
 
   match breach {
     :too_fast(dancer) => shorten(limits, leg, edit before[dancer], edit after[dancer], edit rng)
@@ -121,7 +123,7 @@ fn dither(decimals: Decimals, edit rng: random.Rng) -> F64 {
 
 // A dancer who is pushed against the edge of the stage slides along it.
 fn push(limits: Limits, edit place: Point, by: Vector, edit rng: random.Rng) {
-  claim limits.stage.has(place)
+  claim limits.stage.has(place) and grid.has(limits.decimals, place)
 
   Limits { stage, decimals, .. } = limits
   place = Point {

@@ -7,7 +7,7 @@ import ./faults { Fault, is_fault_of, leave_nobody_out }
 import ./geometry { Point }
 import ./grid { Decimals }
 import ./nudge { Leg }
-import ./plan { Frame, is_on_stage, obeys_limits }
+import ./plan { Frame, can_be_printed, is_on_grid, is_on_stage, obeys_limits }
 import ./show { Counts, Limits }
 
 // How many rounds of pushing to try, before allowing more bends.
@@ -25,6 +25,7 @@ pub spec fn Attempt.is_honest(self, limits: Limits, from: Frame, counts: Counts)
   @frames.size == counts + 1
     and @frames[0] == from
     and (every frame in @frames { frame.size == from.size })
+    and can_be_printed(limits, @frames)
     and @faults.is_empty() == obeys_limits(limits, @frames)
     and leave_nobody_out(@faults, limits, @frames)
     and every fault in @faults { is_fault_of(fault, limits, @frames) }
@@ -37,11 +38,12 @@ spec fn are_in_order(bends: [Bend]) -> Bool {
 }
 
 spec fn has_everyone(limits: Limits, dancers: Int, frame: [Point]) -> Bool {
-  frame.size == dancers and is_on_stage(limits, frame)
+  frame.size == dancers and is_on_stage(limits, frame) and is_on_grid(limits.decimals, frame)
 }
 
 pub fn lay_out(limits: Limits, from: Frame, to: Frame, counts: Counts) -> Attempt {
   proved require from.size == to.size, is_on_stage(limits, from), is_on_stage(limits, to)
+  proved require is_on_grid(limits.decimals, from), is_on_grid(limits.decimals, to)
   claim result.is_honest(limits, from, counts) and result.frames[counts] == to
 
   var bends: List<Bend> = [Bend { count: 0, frame: from }, Bend { count: counts, frame: to }]
@@ -83,7 +85,7 @@ fn halve_legs(bends: [Bend], frames: [Frame]) -> List<Bend> {
   counts.map(count => Bend { count, frame: frames[count] })
 }
 
-// Whether just the places at the inner bends have changed, and none has left the stage.
+// Whether just the places at the inner bends have changed, and none has left the stage or the grid.
 spec fn are_nudged(limits: Limits, was: [Bend], now: [Bend]) -> Bool {
   now.size == was.size > 0
     and now[0] == was[0]
@@ -91,7 +93,10 @@ spec fn are_nudged(limits: Limits, was: [Bend], now: [Bend]) -> Bool {
     and every i in 0..now.size {
       now[i].count == was[i].count
         and now[i].frame.size == was[i].frame.size
-        and if is_on_stage(limits, was[i].frame) { is_on_stage(limits, now[i].frame) }
+        and (if is_on_stage(limits, was[i].frame) { is_on_stage(limits, now[i].frame) })
+        and if is_on_grid(limits.decimals, was[i].frame) {
+          is_on_grid(limits.decimals, now[i].frame)
+        }
     }
 }
 
@@ -130,11 +135,15 @@ fn settle(limits: Limits, edit bends: [Bend], edit work: Int) {
 // Returns a frame for every count, going from each bend to the next at an even pace.
 fn fill_in(decimals: Decimals, bends: [Bend]) -> List<Frame> {
   proved require are_in_order(bends), every bend in bends { bend.frame.size == bends[0].frame.size }
+  proved require every bend in bends { is_on_grid(decimals, bend.frame) }
   spec last = bends[bends.size - 1]
   claim result.size == last.count + 1
     and result[0] == bends[0].frame
     and result[last.count] == last.frame
-  claim every frame in result { frame.size == last.frame.size }
+  claim every frame in result {
+    frame.size == last.frame.size and is_on_grid(decimals, frame)
+  }
+
   claim every limits: Limits {
     if every bend in bends { is_on_stage(limits, bend.frame) } {
       every frame in result { is_on_stage(limits, frame) }
@@ -158,6 +167,8 @@ fn fill_in(decimals: Decimals, bends: [Bend]) -> List<Frame> {
 // parallel keep exactly their spacing.
 fn between(decimals: Decimals, from: [Point], to: [Point], count: Int, counts: Int) -> Frame {
   proved require from.size == to.size, 1 <= count <= counts
+  proved require is_on_grid(decimals, from), is_on_grid(decimals, to)
+  claim is_on_grid(decimals, result)
   claim result.size == from.size and (count < counts or result == to)
   claim every limits: Limits {
     if is_on_stage(limits, from) and is_on_stage(limits, to) { is_on_stage(limits, result) }
@@ -170,11 +181,12 @@ fn between(decimals: Decimals, from: [Point], to: [Point], count: Int, counts: I
 }
 
 fn share(decimals: Decimals, length: Int, count: Int, counts: Int) -> Int {
-  proved require 1 <= count <= counts
+  proved require 1 <= count <= counts, grid.fits(decimals, length)
+  claim grid.fits(decimals, result)
   claim min(length, 0) <= result <= max(length, 0) and (count < counts or result == length)
 
   unit = grid.spacing(decimals)
-  spaces =
-    length.mul_div(count, counts * unit, :half_even) else panic("a share is no more than the whole")
+  spaces = (length / unit).mul_div(count, counts, :half_even)
+    else panic("a share is no more than the whole")
   spaces * unit
 }

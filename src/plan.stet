@@ -1,6 +1,7 @@
 // The rules of a safe plan, and the one check that makes a Plan. Sheets are only made from a Plan,
 // and the search is proved to propose nothing that the check would refuse.
 import ./geometry { Point, Step, are_always_apart, are_too_close, is_no_longer_than, keep_apart }
+import ./grid { Decimals }
 import ./permits { Keeper, Permits, may_take }
 import ./show { Limits, Show }
 
@@ -14,6 +15,7 @@ pub type Plan { pub readonly show: Show, pub readonly frames: List<Frame> }
   claim covers_every_count(@show, @frames)
   claim obeys_limits(@show.limits, @frames)
   claim makes_formations(@show, @frames)
+  claim can_be_printed(@show.limits, @frames)
 
 pub spec fn covers_every_count(show: Show, frames: [Frame]) -> Bool {
   frames.size == show.formations.sum(formation => formation.counts) + 1
@@ -33,6 +35,15 @@ pub spec fn is_on_stage(limits: Limits, frame: [Point]) -> Bool {
     limits.stage.low.x <= place.x <= limits.stage.high.x
       and limits.stage.low.y <= place.y <= limits.stage.high.y
   }
+}
+
+// This is apart from `obeys_limits`, so that "no safe plan exists" holds with any decimal places.
+pub spec fn can_be_printed(limits: Limits, frames: [Frame]) -> Bool {
+  every frame in frames { is_on_grid(limits.decimals, frame) }
+}
+
+pub spec fn is_on_grid(decimals: Decimals, frame: [Point]) -> Bool {
+  every place in frame { grid.has(decimals, place) }
 }
 
 pub spec fn is_safe_count(limits: Limits, before: [Point], after: [Point]) -> Bool {
@@ -60,9 +71,10 @@ pub spec fn makes_first(show: Show, count: Int, frames: [Frame]) -> Bool {
   0 <= count <= show.formations.size
     and frames.size == show.formations[..count].sum(each => each.counts) + 1
     and begins_by_making(show, count, frames)
+    and can_be_printed(show.limits, frames)
 }
 
-// The same, but the frames may go on.
+// The same, but the frames may go on, and may be off the grid.
 pub spec fn begins_by_making(show: Show, count: Int, frames: [Frame]) -> Bool {
   0 <= count <= show.formations.size
     and frames.size > 0
@@ -121,12 +133,14 @@ pub fn Plan.check(show: Show, frames: [Frame]) -> Plan? {
   claim (result is not none)
     == (covers_every_count(show, frames)
       and obeys_limits(show.limits, frames)
-      and makes_formations(show, frames))
+      and makes_formations(show, frames)
+      and can_be_printed(show.limits, frames))
   claim if result is some(plan) { plan.show == show and plan.frames == frames }
 
   if not check_counts(show, frames) { return none }
   if not check_limits(show.limits, frames) { return none }
   if not check_formations(show, frames) { return none }
+  if not check_grid(show.limits, frames) { return none }
   Plan { show, frames }
 }
 
@@ -147,6 +161,12 @@ fn check_limits(limits: Limits, frames: [Frame]) -> Bool {
   }
 
   true
+}
+
+fn check_grid(limits: Limits, frames: [Frame]) -> Bool {
+  claim result == can_be_printed(limits, frames)
+
+  frames.all(frame => frame.all(place => grid.has(limits.decimals, place)))
 }
 
 fn check_count(limits: Limits, before: [Point], after: [Point]) -> Bool {

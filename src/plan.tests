@@ -48,3 +48,11 @@ test "a plan with the wrong dancer on a kept spot is refused" {
   expect not is_accepted([[0, 0, 2000, 0], [0, 0, 2000, 0], [0, 0, 2000, 0]], file)
   expect is_accepted([[0, 0, 2000, 0], [1000, 1000, 1000, -1000], [2000, 0, 0, 0]], file)
 }
+
+test "a plan with a place that the sheets can't show is refused" {
+  expect is_accepted([[0, 0, 2000, 0], [0, -100, 2000, 0], [0, 0, 2000, 0]], "{trade}\ndecimals 1")
+  expect not is_accepted(
+    [[0, 0, 2000, 0], [0, -50, 2000, 0], [0, 0, 2000, 0]],
+    "{trade}\ndecimals 1",
+  )
+}

@@ -22,17 +22,23 @@ spec fn is_sheet(lines: [List<u8>], top: Int, plan: Plan, dancer: Int) -> Bool {
     and top + plan.frames.size + 3 <= lines.size
     and lines[top] == plan.show.dancers[dancer].name
     and begins_with_words(lines[top + 1], "count", "x", "y")
-    and (every count, frame in plan.frames { is_row(lines[top + 2 + count], count, frame[dancer]) })
+    and (every count, frame in plan.frames {
+      is_row(lines[top + 2 + count], count, frame[dancer], plan.show.limits.decimals)
+    })
     and lines[top + 2 + plan.frames.size].is_empty()
 }
 
-spec fn is_row(line: [u8], count: Int, place: Point) -> Bool {
-  begins_with_words(
-    line,
-    signed_decimal(count),
-    fixed_point_text(place.x, 3),
-    fixed_point_text(place.y, 3),
-  )
+// The place is written with just so many decimal places, and nothing is lost by that.
+spec fn is_row(line: [u8], count: Int, place: Point, decimals: Int) -> Bool {
+  unit = pow10(3 - decimals)
+  place.x % unit == 0
+    and place.y % unit == 0
+    and begins_with_words(
+      line,
+      signed_decimal(count),
+      fixed_point_text(place.x / unit, decimals),
+      fixed_point_text(place.y / unit, decimals),
+    )
 }
 
 spec fn begins_with_words(line: [u8], first: [u8], second: [u8], third: [u8]) -> Bool {
@@ -90,7 +96,9 @@ fn widest(titles: Row, rows: [Row], width: fn(Row) -> Int) -> Int {
 fn path_rows(plan: Plan, dancer: Int) -> List<Row> {
   proved require 0 <= dancer < plan.show.dancers.size
   claim result.size == plan.frames.size
-  claim every count, row in result { row.tells(count, plan.frames[count][dancer]) }
+  claim every count, row in result {
+    row.tells(count, plan.frames[count][dancer], plan.show.limits.decimals)
+  }
 
   decimals = plan.show.limits.decimals
   var rows = List.filled_by(plan.frames.size, count => {

@@ -2,7 +2,7 @@
 import unicode
 import ./file_meaning {
   Line, are_all_used, begins_with, describe, give_dancers, give_formations, give_groups,
-  give_kept_names, lines_of, lines_under, sets, sets_stage, spell_ends, spells,
+  give_kept_names, lines_of, lines_under, sets, sets_decimals, sets_stage, spell_ends, spells,
 }
 import ./geometry { Coordinate, Length, Point, max_length }
 import ./grid { Decimals, max_decimals }
@@ -251,6 +251,8 @@ fn read_length(keyword: Str, words: [Str]) -> Length {
 }
 
 fn read_decimals(words: [Str]) -> Decimals {
+  claim if succeeds { words.size == 1 and parsed_int(words[0]) == result }
+
   [word] = words else fail expected("decimals N")
   if word.to_int() is some(number) and Decimals.of(number) is some(decimals) { return decimals }
   fail BadLine { message: "\"{word}\" isn't 0, 1, 2 or 3 decimal places" }

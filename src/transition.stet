@@ -2,10 +2,11 @@
 import random
 import ./faults { Fault, come_too_close }
 import ./geometry { Point, Step, are_too_close, is_no_longer_than, max_length, squared_distance }
+import ./grid
 import ./matching
 import ./paths { Attempt }
 import ./permits { Permits }
-import ./plan { Frame, fills, has_room, obeys_limits, step_at }
+import ./plan { Frame, can_be_printed, fills, has_room, obeys_limits, step_at }
 import ./shortages { Shortage, are_some_of, is_crowd, places_the_unnamed }
 import ./show { Counts, Limits }
 
@@ -30,14 +31,15 @@ pub data Transition {
   counts: Counts,
 }
   where from.size == spots.size,
-    every place in from { limits.stage.has(place) },
-    every spot in spots { limits.stage.has(spot) }
+    every place in from { limits.stage.has(place) and grid.has(limits.decimals, place) },
+    every spot in spots { limits.stage.has(spot) and grid.has(limits.decimals, spot) }
 
 pub spec fn Transition.is_solved_by(self, frames: [Frame]) -> Bool {
   frames.size == @counts + 1
     and frames[0] == @from
     and (every frame in frames { frame.size == @from.size })
     and obeys_limits(@limits, frames)
+    and can_be_printed(@limits, frames)
     and fills(frames[@counts], @spots)
     and every dancer, place in frames[@counts] {
       every spot in 0..@spots.size { place != @spots[spot] or @permits.allow(dancer, spot) }

@@ -9,11 +9,11 @@ spec fn Row.is_neat(self) -> Bool {
   is_word(@count) and is_word(@x) and is_word(@y) and not @step.has('\n') and not @remark.has('\n')
 }
 
-spec fn Row.tells(self, count: Int, place: Point) -> Bool {
+spec fn Row.tells(self, count: Int, place: Point, decimals: Decimals) -> Bool {
   @is_neat()
     and @count == signed_decimal(count)
-    and @x == fixed_point_text(place.x, 3)
-    and @y == fixed_point_text(place.y, 3)
+    and @x == fixed_point_text(place.x / grid.spacing(decimals), decimals)
+    and @y == fixed_point_text(place.y / grid.spacing(decimals), decimals)
 }
 
 proof fn first_word(spaces: Int, word: [u8], rest: [u8]) {

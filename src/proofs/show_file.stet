@@ -18,6 +18,11 @@ spec fn Draft.is_from(self, lines: [Line]) -> Bool {
     } else {
       lines_of(lines, "stage").is_empty()
     })
+    and (if @decimals is some(decimals) {
+      sets_decimals(lines, decimals)
+    } else {
+      lines_of(lines, "decimals").is_empty()
+    })
     and give_dancers(lines, @dancers)
     and give_formations(lines, @formations)
     and give_groups(lines, @groups)
