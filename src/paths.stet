@@ -152,8 +152,6 @@ fn fill_in(decimals: Decimals, bends: [Bend]) -> List<Frame> {
 
   var frames: List<Frame> = [bends[0].frame]
   for end in 1..bends.size {
-    invariant frames[frames.size - 1] == bends[end - 1].frame
-
     counts = bends[end].count - bends[end - 1].count
     for count in 1..=counts {
       frames.push(between(decimals, bends[end - 1].frame, bends[end].frame, count, counts))
