@@ -24,8 +24,8 @@
 11. If spots are kept for just one dancer, a show is never refused for reach when its spots can be
     shared out with every walk in reach.
 12. Every `x` and `y` on a sheet has exactly the decimal places that the file asks for.
-13. A show with `decimals 3` gets the same sheets or refusal as with no `decimals` line, and what the
-    search does for fewer places changes neither.
+13. A show with no `decimals` line, or with `decimals 3`, gets the same sheets or refusal as it did
+    before there was such a line.
 
 ## Other rules
 - Exactly the top speed, exactly the least distance and the very edge of the stage are all allowed.

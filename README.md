@@ -24,6 +24,16 @@ Use any unit, with up to three decimal places. List as many formations as you li
 with one spot for every dancer. The `stage` line is optional. Without it, dancers stay inside the
 smallest rectangle around the file's places, which may leave less room for detours than you have.
 
+The sheets have three decimal places, unless a line anywhere in the file asks for fewer:
+
+    decimals 1                # 0, 1, 2 or 3
+
+An even walk from 0 to 1 in three counts then reads 0.0, 0.3, 0.7, 1.0. It's a mistake if a starting
+place or a spot needs more decimal places than that. The speed, the distance and the stage may still
+have three. The limits hold for the numbers as they're printed, so **fewer places can take more counts
+or more room**. At `speed 0.75` in tenths, a step along an axis is at most 0.7, and in whole numbers
+nobody could move at all.
+
 A spot can be kept for a dancer or a group:
 
     group Reds
@@ -53,8 +63,8 @@ different dancers.
         1  0.500  0.501  0.501
         2  0.000  0.500  0.500  Column, spot 2
 
-Between two rows, a dancer moves in a straight line at an even pace. `step` is how far that is, or
-`hold` for standing still. Spots are numbered as they're listed.
+Between two rows, a dancer moves in a straight line at an even pace. `step` is how far that is,
+rounded down, or `hold` for standing still. Spots are numbered as they're listed.
 
 If there's no safe plan, no sheets are printed. With `speed 2` and `in 1 count`, the pair above would
 be far enough apart on both counts, but not between them:
@@ -86,6 +96,9 @@ straight there. If that isn't safe, paths may bend half way, then at the quarter
 every count, while those who come too close are pushed apart. If that fails, the dancers in trouble
 try other spots. A thousand dancers take a few seconds for each transition, and longer to give up.
 
+Paths only ever go by places that the sheets can show. The search gives up more often where those
+are about as far apart as a step or the least distance, as for a crowd with `decimals 0` in meters.
+
 With kept spots, it first shares out the spots of all the formations together, for the least sum of
 squares that it can find with every walk in reach. If spots are kept for just one dancer, it's sure
 to find a way in reach if there is one. With more dancers or groups, they trade stretches of their
@@ -105,8 +118,8 @@ or more speed usually help too, but a move that's planned in a few counts can be
 ## What's proved, and what's tested
 
 **Proved of the sheets,** from the bytes that are read to the bytes that are printed:
-- The plan is for the file's own speed, distance, stage, dancers and formations, and no line of the
-  file is passed over. What a number's spelling means is left to the standard library.
+- The plan is for the file's own speed, distance, stage, decimals, dancers and formations, and no
+  line of the file is passed over. What a number's spelling means is left to the standard library.
 - A spot is kept just if its line says so, and for the dancer or the listed members of the group that
   it names. Which spellings are the same name is left to the standard library too.
 - No step is longer than the top speed.
@@ -115,7 +128,7 @@ or more speed usually help too, but a move that's planned in a few counts can be
 - On a formation's last count, each of its spots has exactly one dancer. A kept spot has the dancer
   it's kept for, or a member of its group.
 - Each sheet has its dancer's name, and then a row for every count, which begins with that count and
-  the plan's exact `x` and `y`.
+  the plan's exact `x` and `y`, with just the decimal places that the file asks for.
 - Nothing is printed until the whole show has been planned, and for a show, the exit code is 0 just
   when its sheets were written.
 
@@ -139,6 +152,8 @@ The proofs stop at those findings. Putting them into the indented lines is only 
 
 **Only tested:**
 - That a good file is accepted, and what's said of a bad one.
+- That `decimals 3` gets the same answer as no `decimals` line, and that an even walk goes by the
+  nearest places.
 - That an odd line break, such as a lone CR, can't hide a line. The proofs only know LF and CR LF.
 - That the search finds a plan, that it prefers the least walking, and that it ends without a panic.
   Its arithmetic is checked as it runs, so an overflow would stop it before any sheet is printed.
@@ -146,7 +161,7 @@ The proofs stop at those findings. Putting them into the indented lines is only 
   "exists" is said when a dancer can't get to their own spot by any earlier ones. Both are tested on
   small shows against trying every way.
 - That everyone who's listed in a group is taken for a member of it.
-- That dancers can trade places, reverse a line and cross a ring.
+- That dancers can trade places, reverse a line and cross a ring, in thousandths and in tenths.
 - A sheet's `step` column, and the formation and spot that are named beside it.
 - The formations' names in a refusal and whom it says a spot is kept for, which transition and which
   kind of trouble come first, which side a shortage is told from, and that two wings are reported
