@@ -120,8 +120,8 @@ or more speed usually help too, but a move that's planned in a few counts can be
 **Proved of the sheets,** from the bytes that are read to the bytes that are printed:
 - The plan is for the file's own speed, distance, stage, decimals, dancers and formations, and no
   line of the file is passed over. What a number's spelling means is left to the standard library.
-- A spot is kept just if its line says so, and for the dancer or the listed members of the group that
-  it names. Which spellings are the same name is left to the standard library too.
+- A spot is kept exactly when its line says so, and for nobody but the dancer or the group's members
+  that it names. Which spellings are the same name is left to the standard library too.
 - No step is longer than the top speed.
 - No two dancers are ever closer than the least distance, on a count or at any fraction of one.
 - Everyone begins at their starting place, and has a place on the stage for every count.
@@ -136,36 +136,46 @@ The plan also goes through one last check on every run (src/plan.stet). It's pro
 the plans that keep those rules, and the search is proved to find none that it would refuse.
 
 **Proved of a refusal:**
-- It comes with no sheets, gives the number of the transition in trouble, and names someone.
-- If it says that no safe plan **exists**, then no safe paths in whole thousandths get as far as
-  that formation, whoever takes which of the spots that they may.
+- It comes with no sheets, and names someone. The trouble that was found is in the transition whose
+  number it gives, or if the search gave up, perhaps in an earlier one.
+- If it says that no safe plan **exists**, then no safe paths get as far as that formation, even with
+  three decimal places, and however the spots are shared out among those who may take them.
 - It names just the dancers in the trouble that was found, once each and in the file's order.
 - Places that are found too close are so, and no such pair is left out.
-- In a shortage, the dancers and spots are just those that can reach each other, there are too few
-  of one, and the nearest miss is the nearest, all counting only spots that a dancer may take. The
-  counts that a dancer needs are the fewest that cover the distance at the top speed.
-- When spots are out of reach, everyone who isn't named could have a spot of their own that they may
-  take, in reach of where the best try left them.
+- A shortage is real: its dancers can reach too few spots, or its spots can be reached by too few
+  dancers. Its nearest miss is the nearest. Only spots that a dancer may take are counted.
+- The counts that a dancer "needs" are the fewest that cover the distance at the top speed. Keeping
+  to the sheets' decimal places may take more.
+- When spots are out of reach, everyone who isn't named could have a spot of their own in reach, and
+  one that they may take.
 - If the search gave up, its faults are those of one try, and nobody at fault in it is left out.
 
-The proofs stop at those findings. Putting them into the indented lines is only tested.
+Three things behind a refusal aren't proved:
+- That everyone who's listed in a group is taken for a member of it. "Exists" and the shortages rely
+  on that, and it's only tested.
+- That the dancers could get to the places that they're said to come from. After the first
+  transition, it's only proved that each is on a different spot of the formation before.
+- That the indented lines say what was found. That's only tested.
 
 **Only tested:**
 - That a good file is accepted, and what's said of a bad one.
 - That `decimals 3` gets the same answer as no `decimals` line, and that an even walk goes by the
   nearest places.
 - That an odd line break, such as a lone CR, can't hide a line. The proofs only know LF and CR LF.
-- That the search finds a plan, that it prefers the least walking, and that it ends without a panic.
+- That the search finds a plan, that it prefers near spots, and that it ends without a panic.
   Its arithmetic is checked as it runs, so an overflow would stop it before any sheet is printed.
 - Looking ahead: that one dancer's kept spots are never refused for reach when there's a way, and that
   "exists" is said when a dancer can't get to their own spot by any earlier ones. Both are tested on
   small shows against trying every way.
-- That everyone who's listed in a group is taken for a member of it.
 - That dancers can trade places, reverse a line and cross a ring, in thousandths and in tenths.
 - A sheet's `step` column, and the formation and spot that are named beside it.
 - The formations' names in a refusal and whom it says a spot is kept for, which transition and which
   kind of trouble come first, which side a shortage is told from, and that two wings are reported
   just as each is alone.
+
+**Neither proved nor tested:** that a detour stays short when there are many counts to spare. Two
+dancers who stand at exactly the least distance and trade places can be sent far across the stage
+and back (see REVIEWS.md).
 
 The tests read the sheets and refusals of random shows, from thousandths to the largest stage, and
 judge them with code of their own. That uses whole numbers, and finds the very instant when two
