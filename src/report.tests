@@ -205,3 +205,56 @@ test "if a spot is only in reach by an unsafe move, its transition is named and 
       In the best try, A from (0, 0) and B from (2, 0) come too close between counts 0 and 1.
     """
 }
+
+// A's cheapest way to her spot has no safe paths, though another has. D and E are far from her.
+fn bow(last_spots: Str, open_wing: Str = "15 0, 17 0") -> Text {
+  formations: List<(Int, Str)> = [
+    (4, "0 2, 2 1, 4 0, {open_wing}"),
+    (4, "5 2 for A, 0 0, 0 2, {last_spots}"),
+  ]
+  message("0 0, 4 0, 3 1, 15 0, 17 0", formations, "stage -20 -20 to 20 20")
+}
+
+test "a soloist isn't blamed for spots that are too close" {
+  expect bow("15 0, 17 0") == "no trouble"
+  (x, gap) = each(("15", "0"), ("15.5", "0.5"))
+  expect bow("15 0, {x} 0") == """
+    No safe plan exists for transition 2, from F1 to F2.
+    Dancers in trouble: D and E
+      D on spot 4 (15, 0) and E on spot 5 ({x}, 0) would be {gap} apart, and the least distance is 1.
+    """
+}
+
+test "a soloist isn't blamed for a spot that's out of someone else's reach" {
+  expect bow("15 0, 17 10") == """
+    No safe plan exists for transition 2, from F1 to F2.
+    Dancers in trouble: E
+      Nobody can reach spot 5 (17, 10) in 4 counts, of those who may stand there.
+      The nearest miss is E from (17, 0), who needs 10 counts to reach spot 5 (17, 10).
+    """
+}
+
+test "a soloist isn't blamed for two others who have no time to pass" {
+  expect bow("15 0 for E, 19 0 for D", "15 0 for D, 19 0").lines()[..2]
+    == ["No safe plan was found for transition 2, from F1 to F2.", "Dancers in trouble: D and E"]
+}
+
+test "a far spot doesn't get a group named that has a way to its own" {
+  formations: List<(Int, Str)> = [
+    (2, "4 1, 3 1, 2 0, 6 0, 35 0, 37 0"),
+    (2, "7 1, 0 0, 4 1, 5 0, 35 0, 37 0"),
+    (2, "1 0 for G, 6 0 for G, 3 0, 7 0, 35 0, 37 10"),
+  ]
+  limits = "group G, member A, member B, stage -50 -50 to 50 50"
+  expect message("4 1, 4 0, 6 0, 1 1, 35 0, 37 0", formations, limits).lines()[1]
+    == "Dancers in trouble: F"
+}
+
+test "spots that are too close come before a shortage that an earlier choice could move" {
+  formations: List<(Int, Str)> = [
+    (20, "0 0, 0 2, 3 0, 3 2 for D"),
+    (4, "6 0 for A, 6 2 for B, 0 0, 0 0.5"),
+  ]
+  expect message("0 0, 0 2, 3 0, 3 2", formations).lines()[..2]
+    == ["No safe plan exists for transition 2, from F1 to F2.", "Dancers in trouble: C and D"]
+}
