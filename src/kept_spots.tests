@@ -130,3 +130,30 @@ test "looking ahead brings every spot in reach in a thousand small shows, wherev
     expect_right_answer(random_show(u64(seed), 10, false), false)
   }
 }
+
+// Adds two dancers who stand far from the rest. One has `last` for a spot in the last formation.
+fn with_wing(asked: Asked, last: Place) -> Asked {
+  wing: List<Place> = [(-9000, -9000), (-8000, -9000)]
+  var formations = asked.formations.map(((counts, spots)) => (counts, spots + wing))
+  formations[formations.size - 1].1[asked.starts.size + 1] = last
+  Asked { ..asked, starts: asked.starts + wing, formations }
+}
+
+// Those who are named may not be the cause if the search gives up, so these shows are fixed.
+test "a mistyped spot in a show that's otherwise planned gets only its own wing named" {
+  set_time_limit(120s)
+  for seed in 0..600 {
+    asked = random_show(u64(seed), 1000, seed % 2 == 0)
+    (size, count) = (asked.starts.size, asked.formations.size)
+    if numbers(count).any(index => sharings(asked, index).is_empty()) { continue }
+    mended = with_wing(asked, (-8000, -9000))
+    if numbers(count).any(index => refusal(cut_off(mended, index + 1)) is not none) { continue }
+
+    both = "{letter(size)} and {letter(size + 1)}"
+    for (typo, names) in [((-9000, -9000), both), ((-8000, -3000), letter(size + 1))] {
+      lines = (refusal(with_wing(asked, typo)) else "sheets").lines()
+      expect lines[0].starts_with("No safe plan exists for transition {count}, ")
+      expect lines[1] == "Dancers in trouble: {names}"
+    }
+  }
+}

@@ -3,7 +3,7 @@
 import ./casting { Casting }
 import ./geometry { Point }
 import ./permits { Permits }
-import ./plan { Frame, Plan, begins_by_making, cannot_make, fills, makes_first, obeys_limits }
+import ./plan { Frame, Plan, begins_by_making, cannot_make, fills, has_room, makes_first, obeys_limits }
 import ./prospects
 import ./show { Show }
 import ./transition { Obstacle, Transition }
@@ -36,6 +36,11 @@ pub fn plan_show(show: Show) -> Plan {
   claim if fails trouble { trouble.is_true_of(show) }
   claim if fails trouble {
     trouble.is_certain or not trouble.obstacle.stops_anyone(trouble.transition)
+  }
+
+  // Nobody is sent to try another search when the formation itself is too crowded.
+  claim if fails trouble {
+    trouble.is_certain or has_room(show.limits, show.formations[trouble.index].spots)
   }
 
   // Whatever the search finds passes the final check, so the panic below can't happen.
