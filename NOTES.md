@@ -45,7 +45,10 @@
 - A move that the search gives up on isn't tried in fewer counts.
 - The counts that a dancer "needs" don't allow for rounding to the sheets' decimal places.
 - A refusal gives one kind of trouble. Starting places that are too close come before spots that
-  are out of reach, and those come before spots that are too close.
+  are sure to be out of reach. Spots that are too close come next, before anything that the search
+  gave up on, which includes a shortage that another earlier choice might have avoided.
+- If spots that are too close couldn't all be reached, dancers are named for the nearest that they
+  may take.
 - A refusal names every dancer in trouble, once each and in the file's order. It gives at most ten
   lines of detail, and then says how many more lines there are.
 - Separate shortages of spots are all reported, each as it would be if it were the only one, in the

@@ -141,7 +141,8 @@ the plans that keep those rules, and the search is proved to find none that it w
 - If it says that no safe plan **exists**, then no safe paths get as far as that formation, even with
   three decimal places, and however the spots are shared out among those who may take them.
 - It names just the dancers in the trouble that was found, once each and in the file's order.
-- Places that are found too close are so, and no such pair is left out.
+- Places that are found too close are so, and no such pair is left out. If the formation that's named
+  has spots too close together, the refusal says that no safe plan exists.
 - A shortage is real: its dancers can reach too few spots, or its spots can be reached by too few
   dancers. Its nearest miss is the nearest. Only spots that a dancer may take are counted.
 - The counts that a dancer "needs" are the fewest that cover the distance at the top speed. Keeping

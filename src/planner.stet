@@ -3,7 +3,9 @@
 import ./casting { Casting }
 import ./geometry { Point }
 import ./permits { Permits }
-import ./plan { Frame, Plan, begins_by_making, cannot_make, fills, has_room, makes_first, obeys_limits }
+import ./plan {
+  Frame, Plan, begins_by_making, cannot_make, fills, has_room, makes_first, obeys_limits,
+}
 import ./prospects
 import ./show { Show }
 import ./transition { Obstacle, Transition }
@@ -46,11 +48,7 @@ pub fn plan_show(show: Show) -> Plan {
   // Whatever the search finds passes the final check, so the panic below can't happen.
   claim Plan.check never returned none
 
-  frames = find_frames(show) catch trouble {
-    fail Trouble { ..trouble, is_certain: is_certain(show, trouble) }
-  }
-
-  Plan.check(show, frames) else panic("the search returned a plan that breaks a rule")
+  Plan.check(show, find_frames(show)) else panic("the search returned a plan that breaks a rule")
 }
 
 // If the show can't be planned as a whole, this adds a formation at a time, and looks ahead to any
@@ -65,7 +63,10 @@ fn find_frames(show: Show) -> List<Frame> {
   var frames = opening(show), work = 0
   for index in 0..show.formations.size {
     advance(show, index, none, edit frames, edit work) catch trouble {
-      if trouble.obstacle is :crowded_start(_) | :crowded_spots(_, _) { fail trouble }
+      if trouble.obstacle is :crowded_start(_) | :crowded_spots(_, _) {
+        fail verdict(show, trouble, trouble)
+      }
+
       outcome = if index + 1 == show.formations.size {
         copy whole
       } else {
@@ -76,8 +77,9 @@ fn find_frames(show: Show) -> List<Frame> {
         :planned(found) => frames = found
 
         // A shortage may only be there because nobody looked ahead.
-        :stuck(better) if trouble.obstacle is :out_of_reach(_) => fail better
-        :stuck(_) | :no_help => fail trouble
+        :stuck(better) if trouble.obstacle is :out_of_reach(_) =>
+          fail verdict(show, trouble, better)
+        :stuck(_) | :no_help => fail verdict(show, trouble, trouble)
       }
     }
   }
@@ -192,6 +194,21 @@ fn advance(show: Show, index: Int, advice: Permits?, edit frames: List<Frame>, e
   frames.extend(solved[1..])
 }
 
+// Says whether the best try's trouble is certain. If it isn't, spots that are too close come first,
+// since they stop any plan. `met` was met on the way into the formation that's named.
+fn verdict(show: Show, met: Trouble, best: Trouble) -> Trouble {
+  proved require met.is_true_of(show), best.is_true_of(show), met.at == met.index == best.index
+  proved require met.transition.permits.are_for(show.keepers[met.at])
+  claim result.is_true_of(show)
+  claim result.is_certain or not result.obstacle.stops_anyone(result.transition)
+  claim result.is_certain or has_room(show.limits, show.formations[result.index].spots)
+
+  if is_certain(show, best) { return Trouble { ..best, is_certain: true } }
+  obstacle = met.transition.crowding() else return best
+  proof nothing_leads_to(show, met.index, met.transition, obstacle)
+  Trouble { ..met, obstacle, is_certain: true }
+}
+
 // Returns true only if no other choice in earlier formations would help.
 fn is_certain(show: Show, trouble: Trouble) -> Bool {
   proved require trouble.is_true_of(show)
@@ -209,7 +226,7 @@ fn is_certain(show: Show, trouble: Trouble) -> Bool {
   }
 }
 
-// Whether the transition would be ruled out with no spot kept. Every formation is full, so it then
+// Whether spots would be out of reach with none of them kept. Every formation is full, so it then
 // makes no difference who stands where.
 fn is_ruled_out_for_all(
   show: ProofOnly<Show>,
@@ -220,9 +237,9 @@ fn is_ruled_out_for_all(
   claim if result { cannot_make(show, index) }
 
   open = Transition { ..transition, permits: Permits {} }
-  _ = open.first_choices() catch _obstacle {
-    proof nothing_leads_to(show, index, open, _obstacle)
-    return true
+  _ = open.first_choices() catch obstacle {
+    proof nothing_leads_to(show, index, open, obstacle)
+    return obstacle is :out_of_reach(_)
   }
 
   false

@@ -77,7 +77,7 @@ pub spec fn Obstacle.is_true_of(self, transition: Transition) -> Bool {
   match self {
     :crowded_start(pairs) => pairs.size > 0 and are_the_crowded(pairs, least, transition.from)
     :crowded_spots(pairs, choices) => pairs.size > 0
-      and transition.is_shared_out_by(choices)
+      and transition.allows(choices)
       and are_the_crowded(pairs, least, choices.map(spot => transition.spots[spot]))
     :out_of_reach(found) => found.size > 0
       and (every shortage in found { shortage.is_true_of(transition) })
@@ -99,11 +99,16 @@ pub spec fn are_the_crowded(pairs: [(Int, Int)], least: Int, places: [Point]) ->
     }
 }
 
-// Whether `choices` gives each dancer a spot of their own, in reach.
-pub spec fn Transition.is_shared_out_by(self, choices: [Int]) -> Bool {
+// Whether `choices` gives each dancer a spot of their own, and one that they may take.
+spec fn Transition.allows(self, choices: [Int]) -> Bool {
   choices.size == @spots.size
     and are_some_of(@spots.size, choices)
-    and every dancer, spot in choices { @reaches(dancer, spot) }
+    and every dancer, spot in choices { @permits.allow(dancer, spot) }
+}
+
+// Whether those spots are in reach too.
+pub spec fn Transition.is_shared_out_by(self, choices: [Int]) -> Bool {
+  @allows(choices) and every dancer, spot in choices { @reaches(dancer, spot) }
 }
 
 // Returns a frame for each count, beginning with `from`. It adds the search's work to `work`.
@@ -131,6 +136,24 @@ pub fn Transition.first_choices(self) -> List<Int> {
   neighbors = @crowded_pairs(@places(choices))
   if not neighbors.is_empty() { fail Obstacle.crowded_spots(neighbors, choices) }
   choices
+}
+
+// Returns the spots that are too close, if any, whether or not they're in reach. Dancers are named
+// for the nearest spots that they may take.
+pub fn Transition.crowding(self) -> Obstacle? {
+  claim (result is none) == has_room(@limits, @spots)
+  claim if result is some(obstacle) {
+    obstacle is :crowded_spots(_, _) and obstacle.is_true_of(self)
+  }
+
+  if @crowded_pairs(@spots).is_empty() { return none }
+  choices = matching.cheapest(@spots.size, (dancer, spot) => @walk(dancer, spot)) catch _ {
+    panic("kept spots don't clash")
+  }
+
+  places = @places(choices)
+  proof no_spot_is_skipped(self, choices, places)
+  :crowded_spots(@crowded_pairs(places), choices)
 }
 
 // Returns the first safe attempt, or else the one with the fewest faults. After each failure, the
@@ -219,6 +242,12 @@ pub fn Transition.cost(self, dancer: Int, spot: Int) -> Int? {
   (from, to) = (try @from.get(dancer), try @spots.get(spot))
   if not @limits.can_reach(from, to, @counts) or not @permits.allow(dancer, spot) { return none }
   squared_distance(from, to)
+}
+
+// The same, however far the spot is.
+fn Transition.walk(self, dancer: Int, spot: Int) -> Int? {
+  if not @permits.allow(dancer, spot) { return none }
+  squared_distance(try @from.get(dancer), try @spots.get(spot))
 }
 
 // Whether the dancer may take the spot, and it's no further than they can go at the top speed.

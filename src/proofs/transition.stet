@@ -109,3 +109,14 @@ proof fn shortage_rules_out(transition: Transition, shortage: Shortage, choices:
     }
   }
 }
+
+// Every spot is someone's choice, so if the dancers have room on theirs, all the spots do.
+proof fn no_spot_is_skipped(transition: Transition, choices: [Int], places: [Point]) {
+  require transition.allows(choices), places == choices.map(spot => transition.spots[spot])
+  claim if has_room(transition.limits, places) { has_room(transition.limits, transition.spots) }
+
+  pigeonhole_in_range(choices, spot => spot, 0, choices.size)
+  prove every spot in 0..choices.size {
+    choices.find(spot) is some(dancer) and places[dancer] == transition.spots[spot]
+  }
+}
