@@ -41,7 +41,9 @@
 - A dancer who's already on a spot may be asked to step aside, or to take another.
 - A refusal names the first transition at which the show, cut off there, couldn't be planned.
   Starting places that are too close count as trouble in transition 1.
-- A shortage after the first transition is told from where the best try left the dancers.
+- A shortage after the first transition is told from where the best try left the dancers. If that
+  try stopped short of a formation with kept spots, it's told from where they were heading.
+- When several tries find no safe paths, the one that got furthest into the show is told.
 - A move that the search gives up on isn't tried in fewer counts.
 - The counts that a dancer "needs" don't allow for rounding to the sheets' decimal places.
 - A refusal gives one kind of trouble. Starting places that are too close come before spots that

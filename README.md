@@ -85,6 +85,8 @@ spots that a dancer may take:
 
 The transition that's named is the first at which the show, cut off there, couldn't be planned. If
 its kept spots call for an earlier move that couldn't be made safe, the lines tell of that move.
+Where the search gives up, **those who are named may not be the cause**. They're the dancers in
+trouble in its best try, and what has to change may be someone else's spot, or an earlier move.
 
 The exit code is 0 with sheets, 1 with no safe plan, 2 for a mistake in the file or the command, and
 3 if the sheets couldn't be written.

@@ -66,8 +66,15 @@ pub fn Casting.new(show: Show, count: Int) -> Casting {
 
 pub fn Casting.count(self) -> Int { @moves.size }
 
-pub fn Casting.is_in_reach(self) -> Bool {
-  for index, move in @moves {
+pub fn Casting.is_in_reach(self) -> Bool { @is_in_reach_until(@moves.size) }
+
+// Returns each dancer's spot before the move at `index`, if every walk up to there is in reach.
+pub fn Casting.spots_before(self, index: Int) -> List<Int>? {
+  if @is_in_reach_until(index) { copy @moves[index - 1].spots } else { none }
+}
+
+fn Casting.is_in_reach_until(self, end: Int) -> Bool {
+  for index, move in @moves[..end] {
     for dancer, spot in move.spots {
       if not move.is_in_reach[@place(index, dancer)][spot] { return false }
     }

@@ -192,12 +192,18 @@ fn check_formations(show: Show, frames: [Frame]) -> Bool {
   for index, formation in show.formations {
     arrival += formation.counts
     frame = frames.get(arrival) else return false
-    if not formation.spots.all(spot => frame.count(place => place == spot) == 1) { return false }
-    if not frame.all(place => formation.spots.has(place)) { return false }
+    if not check_fills(frame, formation.spots) { return false }
     if not check_keepers(frame, formation.spots, show.keepers[index]) { return false }
   }
 
   true
+}
+
+pub fn check_fills(frame: [Point], spots: [Point]) -> Bool {
+  claim result == fills(frame, spots)
+
+  spots.all(spot => frame.count(place => place == spot) == 1)
+    and frame.all(place => spots.has(place))
 }
 
 fn check_keepers(frame: [Point], spots: [Point], keepers: [Keeper?]) -> Bool {

@@ -98,30 +98,56 @@ fn look_ahead(show: Show, count: Int) -> Outcome {
   casting = Casting(show, last_kept + 1)
   var work = 0
   frames = follow(show, count, casting.guide(), edit work) catch trouble {
+    is_cut_short = trouble.at < count - 1 and last_kept == count - 1
+    if is_cut_short and last_move_trouble(show, casting) is some(later) { return :stuck(later) }
+
+    var furthest = copy trouble
     is_unsafe = trouble.obstacle is :unsolved(_) and casting.is_in_reach()
-    if is_unsafe and recast(show, count, casting, trouble, edit work) is some(found) {
+    if is_unsafe and recast(show, count, casting, edit furthest, edit work) is some(found) {
       return :planned(found)
     }
 
     is_telling = trouble.at == count - 1 or is_unsafe and last_kept == count - 1
-    return if is_telling { :stuck(Trouble { ..trouble, index: count - 1 }) } else { :no_help }
+    return if is_telling { :stuck(Trouble { ..furthest, index: count - 1 }) } else { :no_help }
   }
 
   :planned(frames)
 }
 
+// Returns what would rule out the casting's last move, even if all the moves before it were safe.
+// Those may only be unsafe in this casting, and then their dancers aren't the trouble.
+fn last_move_trouble(show: Show, casting: Casting) -> Trouble? {
+  proved require 2 <= casting.count() <= show.formations.size
+  claim if result is some(trouble) {
+    trouble.is_true_of(show) and trouble.index == casting.count() - 1 and not trouble.is_certain
+  }
+
+  index = casting.count() - 1
+  before = show.formations[index - 1].spots
+  from = (try casting.spots_before(index)).map(spot => before[spot])
+  if not plan.check_fills(from, before) { return none }
+  transition = transition_to(show, index, from, none)
+  _ = transition.first_choices() catch obstacle {
+    return Trouble { index, at: index, transition, obstacle }
+  }
+
+  none
+}
+
 // A casting knows nothing of dancers getting in each other's way. So after each failure, the walks
-// of the dancers in trouble cost more, until it's cheaper to go by other spots.
+// of the dancers in trouble cost more, until it's cheaper to go by other spots. `furthest` is
+// left with the first of the latest moves that had no safe paths.
 fn recast(
   show: Show,
   count: Int,
   take casting: Casting,
-  take trouble: Trouble,
+  edit furthest: Trouble,
   edit work: Int,
 ) -> List<Frame>? {
   proved require 0 <= count <= show.formations.size
   claim if result is some(frames) { makes_first(show, count, frames) }
 
+  var trouble = copy furthest
   var tried: List<(List<Permits>, Trouble)> = [(casting.guide(), trouble)]
   for _ in 0..max_recasts {
     if work > max_work or trouble.at >= casting.count() { break }
@@ -132,6 +158,7 @@ fn recast(
     } else if casting.is_in_reach() {
       return follow(show, count, guide, edit work) catch latest {
         trouble = latest
+        if trouble.obstacle is :unsolved(_) and trouble.at > furthest.at { furthest = copy trouble }
         tried.push((guide, copy trouble))
         continue
       }
@@ -176,22 +203,25 @@ fn advance(show: Show, index: Int, advice: Permits?, edit frames: List<Frame>, e
     trouble.at == index and trouble.is_met_in(show, advice is not none)
   }
 
-  formation = show.formations[index]
-  var permits = Permits(show.keepers[index])
-  if advice is some(advised) { permits = permits.within(advised, show.dancers.size) }
-  transition = Transition {
-    limits: show.limits,
-    from: frames[frames.size - 1],
-    spots: formation.spots,
-    permits,
-    counts: formation.counts,
-  }
-
+  transition = transition_to(show, index, frames[frames.size - 1], advice)
   solved = transition.solve(edit work) catch obstacle {
     fail Trouble { index, at: index, transition, obstacle }
   }
 
   frames.extend(solved[1..])
+}
+
+fn transition_to(show: Show, index: Int, from: Frame, advice: Permits?) -> Transition {
+  formation = show.formations[index]
+  var permits = Permits(show.keepers[index])
+  if advice is some(advised) { permits = permits.within(advised, show.dancers.size) }
+  Transition {
+    limits: show.limits,
+    from,
+    spots: formation.spots,
+    permits,
+    counts: formation.counts,
+  }
 }
 
 // Says whether the best try's trouble is certain. If it isn't, spots that are too close come first,
