@@ -66,21 +66,23 @@ pub fn Casting.new(show: Show, count: Int) -> Casting {
 
 pub fn Casting.count(self) -> Int { @moves.size }
 
-pub fn Casting.is_in_reach(self) -> Bool { @is_in_reach_until(@moves.size) }
+pub fn Casting.is_in_reach(self) -> Bool { @misses_before(@moves.size) == 0 }
 
 // Returns each dancer's spot before the move at `index`, if every walk up to there is in reach.
 pub fn Casting.spots_before(self, index: Int) -> List<Int>? {
-  if @is_in_reach_until(index) { copy @moves[index - 1].spots } else { none }
+  if @misses_before(index) == 0 { copy @moves[index - 1].spots } else { none }
 }
 
-fn Casting.is_in_reach_until(self, end: Int) -> Bool {
+// Counts the walks that are out of reach, in the moves before the one at `end`.
+fn Casting.misses_before(self, end: Int) -> Int {
+  var misses = 0
   for index, move in @moves[..end] {
     for dancer, spot in move.spots {
-      if not move.is_in_reach[@place(index, dancer)][spot] { return false }
+      if not move.is_in_reach[@place(index, dancer)][spot] { misses += 1 }
     }
   }
 
-  true
+  misses
 }
 
 // Returns, for each formation but the last, the spots from which a dancer could follow this
@@ -183,19 +185,26 @@ fn surcharges(costs: Costs) -> Costs {
 
 // Trades spots until every walk is in reach and no trade saves any walking. If it's stuck short of
 // that, the walks that are too long cost more and more, until something else gives. Should nothing
-// help, it goes back to where it first stuck.
+// help, it goes back to where it stuck with the fewest such walks, since a refusal tells of those.
 fn Casting.improve(edit self) {
   claim @moves.size == old @moves.size
 
-  var first_stuck: List<Move>? = none
+  var best: List<Move>? = none, fewest = (0, 0)
   for _ in 0..max_rounds {
     if @trade_all() { continue }
     if @is_in_reach() or @work > max_work { break }
-    if first_stuck is none { first_stuck = copy @moves }
+
+    // The last move is the best one to fall short in.
+    misses = (@misses_before(@moves.size - 1), @misses_before(@moves.size))
+    if best is none or misses < fewest {
+      best = copy @moves
+      fewest = misses
+    }
+
     @raise_fines()
   }
 
-  if not @is_in_reach() and first_stuck is some(moves) { @moves = moves }
+  if not @is_in_reach() and best is some(moves) { @moves = moves }
 }
 
 fn Casting.raise_fines(edit self) {
