@@ -461,3 +461,43 @@ test "the example can be planned in tenths" with scenarios {
     expect result.exit_code == 0 and result.stdout.count(" start\n") == 8
   })
 }
+
+fn walk_right(speed: Str, decimals: Int, counts: Int, length: Int) -> Text {
+  show_text("speed {speed}, distance 0.8, decimals {decimals}", "0 0", [(counts, "{length} 0"[..])])
+}
+
+fn expect_refusal_ends(input: Str, ending: Str) {
+  with_tool(() => {
+    result = run_command("-", input: input)
+    expect result.exit_code == 1 and result.stdout == ""
+    expect result.stderr.last_bytes(ending.size + 1) == "{ending}\n"
+  })
+}
+
+test "a refusal for speed ends by saying what the decimal places allow" with scenarios {
+  tenths = "With decimals 1, walks may take more counts. A step along an axis is at most 0.7."
+  hundredths = "With decimals 2, walks may take more counts. A step along an axis is at most 0.5."
+  (input, ending) = each(
+    (walk_right("0.75", 1, 3, 3), "who needs 4 counts to reach spot 1 (3, 0).\n{tenths}"),
+    (walk_right("0.75", 1, 4, 3), ".\n{tenths}"),
+    (walk_right("0.505", 2, 2, 3), "who needs 6 counts to reach spot 1 (3, 0).\n{hundredths}"),
+    (walk_right("0.75", 0, 8, 1), ".\nWith decimals 0, nobody can move at this speed."),
+  )
+  expect_refusal_ends(input, ending)
+}
+
+test "that walk in tenths takes five counts" with scenarios {
+  stdout = """
+    A
+    count    x    y  step
+        0  0.0  0.0        start
+        1  0.6  0.0   0.6
+        2  1.2  0.0   0.6
+        3  1.8  0.0   0.6
+        4  2.4  0.0   0.6
+        5  3.0  0.0   0.6  F1, spot 1
+
+    """
+
+  expect_sheets(walk_right("0.75", 1, 5, 3), stdout)
+}

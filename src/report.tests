@@ -1,4 +1,5 @@
-import ./helpers { message }
+import ./helpers { message, show_text }
+import ./show_file
 
 test "dancers who start too close" {
   expect message("0 0, 5 0, 5.5 0", [(9, "0 0, 2 0, 4 0")]) == """
@@ -257,4 +258,34 @@ test "spots that are too close come before a shortage that an earlier choice cou
   ]
   expect message("0 0, 0 2, 3 0, 3 2", formations).lines()[..2]
     == ["No safe plan exists for transition 2, from F1 to F2.", "Dancers in trouble: C and D"]
+}
+
+test "the line about decimals comes after the count of lines that are left out" {
+  starts = List.filled_by(12, x => "{x} 0").join(", ")
+  spots = List.filled_by(12, x => "{x} 5").join(", ")
+  expect message(starts, [(4, spots)], "decimals 0").lines()[12..] == [
+    "  And 14 more.",
+    "With decimals 0, walks may take more counts. A step along an axis is at most 1.",
+  ]
+}
+
+test "a \"too fast\" that's left out doesn't bring the line about decimals" {
+  pairs = each(9, 10)
+  starts = List.filled_by(pairs, pair => "{9 * pair} 0, {9 * pair + 1} 0").join(", ")
+  asked = show_file.parse(show_text("speed 1, distance 1, decimals 1", starts, [(1, starts[..])]))
+  found =
+    List.filled_by(pairs, pair => Fault { count: 1, breach: :too_close(2 * pair, 2 * pair + 1) })
+  formation = asked.formations[0]
+  transition = Transition {
+    limits: asked.limits,
+    from: formation.spots,
+    spots: formation.spots,
+    permits: permits.Permits {},
+    counts: 1,
+  }
+
+  obstacle = Obstacle.unsolved(found + [Fault { count: 1, breach: :too_fast(0) }])
+  text = trouble_text(asked, Trouble { index: 0, at: 0, transition, obstacle })
+  expect text.contains("too fast") == (pairs == 9)
+  expect text.contains("With decimals") == (pairs == 9)
 }
