@@ -101,8 +101,23 @@ fn Move.expect_faults(self, details: [Text]) {
   }
 }
 
+// Returns the line that has to end a refusal with these lines of detail, if any does.
+fn decimals_line(asked: Asked, details: [Text]) -> Text? {
+  decimals = asked.decimals else 3
+  if decimals == 3 or not details.any(line => line.contains("needs") or line.contains("too fast")) {
+    return none
+  }
+
+  var step = asked.speed
+  while step % 10.pow(3 - decimals) != 0 { step -= 1 }
+  if step == 0 { return "With decimals {decimals}, nobody can move at this speed." }
+  longest = "A step along an axis is at most {short(step)}."
+  "With decimals {decimals}, walks may take more counts. {longest}"
+}
+
 pub fn expect_true_refusal(asked: Asked, stderr: Str) {
-  lines = stderr.lines()
+  var lines = stderr.lines()
+  ending = if lines[lines.size - 1].starts_with(" ") { none } else { lines.pop() }
   all = moves(asked)
   index = all.find_where(move => {
     number = all.count(earlier => earlier.start <= move.start)
@@ -119,6 +134,7 @@ pub fn expect_true_refusal(asked: Asked, stderr: Str) {
   details = lines[2..].first_items(10).map(line => "{line.trim()}")
   left_out = lines.get(12)?.trim_prefix("  And ").trim_suffix(" more.").to_int() else 0
   expect lines.size == 2 + details.size + min(left_out, 1) and details.size > 0
+  expect ending.map(line => "{line}") == decimals_line(asked, details)
   if not move.crowded(move.from).is_empty() {
     move.expect_crowded_start(details, details.size + left_out)
   } else if not move.is_in_reach() {
