@@ -1,9 +1,7 @@
 # Notes
 
 ## Open questions
-- Should "reach" allow for `decimals`? At `speed 0.75` in tenths, the longest step along an axis is
-  0.7, so a walk of 3 takes 5 counts. Reach still goes by the speed alone: in 3 counts that dancer
-  "needs 4", and in 4 no plan "was found", as she "has to move too fast".
+None.
 
 ## What must always hold
 1. Nobody is asked to move faster than the top speed.
@@ -45,7 +43,9 @@
   try stopped short of a formation with kept spots, it's told from where they were heading.
 - When several tries find no safe paths, the one that got furthest into the show is told.
 - A move that the search gives up on isn't tried in fewer counts.
-- The counts that a dancer "needs" don't allow for rounding to the sheets' decimal places.
+- Reach, and the counts that a dancer "needs", go by the speed alone, whatever the `decimals`.
+- The line about `decimals` isn't one of the ten lines of detail, and follows "And N more". A "too
+  fast" that's among those left out doesn't bring it.
 - A refusal gives one kind of trouble. Starting places that are too close come before spots that
   are sure to be out of reach. Spots that are too close come next, before anything that the search
   gave up on, which includes a shortage that another earlier choice might have avoided.

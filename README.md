@@ -83,6 +83,11 @@ spots that a dancer may take:
       Ann from (0, 0) can reach no spot in 1 count, of those that they may take.
       The nearest miss is Ann from (0, 0), who needs 3 counts to reach spot 2 (3, 0) kept for Ann.
 
+With `decimals` 0, 1 or 2, a refusal that shows a "needs" or a "too fast" ends with one of these:
+
+    With decimals 1, walks may take more counts. A step along an axis is at most 0.7.
+    With decimals 0, nobody can move at this speed.
+
 The transition that's named is the first at which the show, cut off there, couldn't be planned. If
 its kept spots call for an earlier move that couldn't be made safe, the lines tell of that move.
 Where the search gives up, **those who are named may not be the cause**. They're the dancers in
@@ -158,7 +163,7 @@ Three things behind a refusal aren't proved:
   on that, and it's only tested.
 - That the dancers could get to the places that they're said to come from. After the first
   transition, it's only proved that each is on a different spot of the formation before.
-- That the indented lines say what was found. That's only tested.
+- That the indented lines say what was found, and the line about `decimals`. That's only tested.
 
 **Only tested:**
 - That a good file is accepted, and what's said of a bad one.

@@ -110,7 +110,10 @@ fn decimals_line(asked: Asked, details: [Text]) -> Text? {
 
   var step = asked.speed
   while step % 10.pow(3 - decimals) != 0 { step -= 1 }
-  if step == 0 { return "With decimals {decimals}, nobody can move at this speed." }
+  if step == 0 {
+    return "With decimals {decimals}, nobody can move at this speed."
+  }
+
   longest = "A step along an axis is at most {short(step)}."
   "With decimals {decimals}, walks may take more counts. {longest}"
 }

@@ -1,10 +1,11 @@
 // Tells the choreographer why there's no plan.
 import ./faults { Fault }
 import ./geometry
+import ./grid { max_decimals }
 import ./permits { Keeper }
 import ./planner { Trouble }
 import ./shortages { Miss, Shortage }
-import ./show { Show, length_text, point_text }
+import ./show { Limits, Show, length_text, point_text }
 import ./transition { Obstacle, Transition }
 
 // One wrong number can put every pair in trouble. All the dancers are still named.
@@ -24,7 +25,31 @@ pub fn trouble_text(show: Show, trouble: Trouble) -> Text {
   for detail in details.first_items(max_details) { text.add("\n  {detail}") }
   left_out = details.size - max_details
   if left_out > 0 { text.add("\n  And {left_out} more.") }
+  if show.limits.decimals < max_decimals and shows_speed_trouble(trouble.obstacle) {
+    text.add("\n{decimals_hint(show.limits)}")
+  }
+
   text
+}
+
+// Whether a line of detail that's shown has a "needs" or a "too fast".
+fn shows_speed_trouble(obstacle: Obstacle) -> Bool {
+  match obstacle {
+    :crowded_start(_) | :crowded_spots(_, _) => false
+    :out_of_reach(_) => true
+    :unsolved(found) => found.first_items(max_details).any(fault => fault.breach is :too_fast(_))
+  }
+}
+
+fn decimals_hint(limits: Limits) -> Text {
+  step = limits.speed - limits.speed % grid.spacing(limits.decimals)
+  effect = if step == 0 {
+    "nobody can move at this speed"
+  } else {
+    "walks may take more counts. A step along an axis is at most {length_text(step)}"
+  }
+
+  "With decimals {limits.decimals}, {effect}."
 }
 
 fn heading(show: Show, trouble: Trouble) -> Text {
