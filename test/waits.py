@@ -1,0 +1,48 @@
+#!/usr/bin/env python3
+# Times refusals by the built program, $PROGRAM. Times are the processor's, so that they don't depend
+# on what else the machine is doing.
+import os
+import resource
+import subprocess
+
+
+def run(text, seconds):
+    def limit():
+        resource.setrlimit(resource.RLIMIT_CPU, (int(seconds) + 1, int(seconds) + 1))
+
+    before = os.times()
+    command = [os.environ["PROGRAM"], "-"]
+    result = subprocess.run(command, input=text, text=True, capture_output=True, preexec_fn=limit)
+    after = os.times()
+    taken = sum(after[2:4]) - sum(before[2:4])
+    assert result.returncode in (0, 1) and taken <= seconds, f"no answer in {seconds:.1f} seconds"
+    return result, taken
+
+
+# A band that shuffles back and forth, while a soloist goes from corner to corner. `counts` has those
+# of the formations that don't take 32.
+def band(size, formations, counts={}):
+    lines = ["speed 0.75", "distance 0.8", "stage -9 -9 to 60 60"]
+    lines += [f"dancer D{n} at {n % 20 * 2} {n // 20 * 2}" for n in range(size)]
+    for f in range(1, formations + 1):
+        lines.append(f"formation F{f} in {counts.get(f, 32)} counts")
+        for n in range(size):
+            kept = " for D0" if (f % 6, n) in [(3, size - 1), (0, 0)] else ""
+            lines.append(f"spot {n % 20 * 2 + f % 2} {n // 20 * 2 + f % 2}{kept}")
+    return "\n".join(lines)
+
+
+def time_to_plan(text):
+    result, taken = run(text, 120)
+    assert result.returncode == 0
+    return taken
+
+
+# One wrong count at the end of a long show.
+refused, _ = run(band(300, 90, {90: 1}), 2 * time_to_plan(band(300, 90)))
+assert refused.stderr.splitlines()[:4] == [
+    "No safe plan exists for transition 90, from F89 to F90.",
+    f"Dancers in trouble: {', '.join(f'D{n}' for n in range(299))} and D299",
+    "  D0 from (13, 9) can reach no spot in 1 count, of those that they may take.",
+    "  The nearest miss is D0 from (13, 9), who needs 22 counts to reach spot 1 (0, 0) kept for D0.",
+]
