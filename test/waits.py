@@ -2,6 +2,7 @@
 # Times refusals by the built program, $PROGRAM. Times are the processor's, so that they don't depend
 # on what else the machine is doing.
 import os
+import random
 import resource
 import subprocess
 
@@ -46,3 +47,10 @@ assert refused.stderr.splitlines()[:4] == [
     "  D0 from (13, 9) can reach no spot in 1 count, of those that they may take.",
     "  The nearest miss is D0 from (13, 9), who needs 22 counts to reach spot 1 (0, 0) kept for D0.",
 ]
+
+# Wherever the wrong count is, the show is gone through just twice: as a whole, and up to there. The
+# limit is double that, as times vary.
+planning = time_to_plan(band(200, 60))
+for wrong in [1, *random.Random(1).sample(range(2, 59), 3), 59]:
+    refused, _ = run(band(200, 60, {wrong: 1}), 4 * planning)
+    assert refused.stderr.startswith(f"No safe plan exists for transition {wrong}, ")
