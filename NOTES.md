@@ -37,8 +37,9 @@ None.
   spelling will do, such as `1.2500` or `125e-2`.
 - A sheet's `step` is rounded down. Its `x` and `y` are exact.
 - A dancer who's already on a spot may be asked to step aside, or to take another.
-- A refusal names the first transition at which the show, cut off there, couldn't be planned.
-  Starting places that are too close count as trouble in transition 1.
+- Starting places that are too close count as trouble in transition 1.
+- One wrong count in a long show's last formation is refused in at most twice the time that the
+  corrected show takes to plan.
 - A shortage after the first transition is told from where the best try left the dancers. If that
   try stopped short of a formation with kept spots, it's told from where they were heading.
 - When several tries find no safe paths, the one that got furthest into the show is told.

@@ -88,8 +88,9 @@ With `decimals` 0, 1 or 2, a refusal that shows a "needs" or a "too fast" ends w
     With decimals 1, walks may take more counts. A step along an axis is at most 0.7.
     With decimals 0, nobody can move at this speed.
 
-The transition that's named is the first at which the show, cut off there, couldn't be planned. If
-its kept spots call for an earlier move that couldn't be made safe, the lines tell of that move.
+The transition that's named is the first at which the show, cut off there, couldn't be planned. In a
+show of more than 1,000 spots in all, that's only asked from as far as the try at the whole show got.
+If its kept spots call for an earlier move that couldn't be made safe, the lines tell of that move.
 Where the search gives up, **those who are named may not be the cause**. They're the dancers in
 trouble in its best try, and what has to change may be someone else's spot, or an earlier move.
 

@@ -18,6 +18,10 @@ const max_recasts = 150
 // That also stops once the search has tested this many steps, three times what one transition may.
 const max_work = 60_000_000
 
+// Starting over may look ahead from the start for each formation, so its time grows with the square
+// of the spots in the show. With this many, that's about a second.
+const max_spots_to_start_over = 1000
+
 // The show couldn't be planned as far as the formation at `index`, though it could up to the one
 // before. The best try met the obstacle on its way to the formation at `at`. That's the same one,
 // unless it gave up on an earlier move that would have brought the kept spots in reach.
@@ -29,9 +33,8 @@ pub data Trouble {
   is_certain: Bool = false,  // No other choice would help, here or earlier.
 }
 
-// What came of looking ahead. It's no help if there's nothing to look ahead to, or if its trouble
-// wouldn't explain why the last formation can't be made.
-type Outcome = planned(List<Frame>) | stuck(Trouble) | no_help
+// How far a try got, and what stopped it. `frames` makes the first `made` formations.
+type Outcome { made: Int, frames: List<Frame>, trouble: Trouble? = none }
 
 pub fn plan_show(show: Show) -> Plan {
   claim if succeeds { result.show == show }
@@ -51,35 +54,34 @@ pub fn plan_show(show: Show) -> Plan {
   Plan.check(show, find_frames(show)) else panic("the search returned a plan that breaks a rule")
 }
 
-// If the show can't be planned as a whole, this adds a formation at a time, and looks ahead to any
-// that it can't add. So it fails at just the formation where the show, cut off there, would.
+// If the show can't be planned as a whole, this starts over and adds a formation at a time, looking
+// ahead to any that it can't add. So it fails at just the formation where the show, cut off there,
+// would. A large show carries on from as far as the whole got.
 fn find_frames(show: Show) -> List<Frame> {
   claim if succeeds { makes_first(show, show.formations.size, result) }
   claim if fails trouble { trouble.is_true_of(show) }
 
-  whole = look_ahead(show, show.formations.size)
-  if whole is :planned(found) { return found }
+  count = show.formations.size
+  whole = look_ahead(show, count)
+  if whole.made == count { return whole.frames }
 
-  var frames = opening(show), work = 0
-  for index in 0..show.formations.size {
+  is_large = count * show.dancers.size > max_spots_to_start_over
+  first = if is_large { whole.made } else { 0 }
+  var frames = if is_large { copy whole.frames } else { opening(show) }, work = 0
+  for index in first..count {
     advance(show, index, none, edit frames, edit work) catch trouble {
       if trouble.obstacle is :crowded_start(_) | :crowded_spots(_, _) {
         fail verdict(show, trouble, trouble)
       }
 
-      outcome = if index + 1 == show.formations.size {
-        copy whole
+      outcome = if index + 1 == count { copy whole } else { look_ahead(show, index + 1) }
+      if outcome.made == index + 1 {
+        frames = outcome.frames
+      } else if trouble.obstacle is :out_of_reach(_) and outcome.trouble is some(better) {
+        // The shortage may only be there because nobody looked ahead.
+        fail verdict(show, trouble, better)
       } else {
-        look_ahead(show, index + 1)
-      }
-
-      match outcome {
-        :planned(found) => frames = found
-
-        // A shortage may only be there because nobody looked ahead.
-        :stuck(better) if trouble.obstacle is :out_of_reach(_) =>
-          fail verdict(show, trouble, better)
-        :stuck(_) | :no_help => fail verdict(show, trouble, trouble)
+        fail verdict(show, trouble, trouble)
       }
     }
   }
@@ -87,31 +89,36 @@ fn find_frames(show: Show) -> List<Frame> {
   frames
 }
 
-// Plans the first `count` formations with all their kept spots in view.
+// Plans the first `count` formations with all their kept spots in view, if there are any. It only
+// tells of trouble that would explain why the last of them can't be made.
 fn look_ahead(show: Show, count: Int) -> Outcome {
   proved require 0 <= count <= show.formations.size
-  claim if result is :planned(frames) { makes_first(show, count, frames) }
-  claim if result is :stuck(trouble) { trouble.is_true_of(show) }
-
-  last_kept = show.keepers[..count].find_last_where(row => row.any(keeper => keeper is not none))
-    else return :no_help
-  casting = Casting(show, last_kept + 1)
-  var work = 0
-  frames = follow(show, count, casting.guide(), edit work) catch trouble {
-    is_cut_short = trouble.at < count - 1 and last_kept == count - 1
-    if is_cut_short and last_move_trouble(show, casting) is some(later) { return :stuck(later) }
-
-    var furthest = copy trouble
-    is_unsafe = trouble.obstacle is :unsolved(_) and casting.is_in_reach()
-    if is_unsafe and recast(show, count, casting, edit furthest, edit work) is some(found) {
-      return :planned(found)
-    }
-
-    is_telling = trouble.at == count - 1 or is_unsafe and last_kept == count - 1
-    return if is_telling { :stuck(Trouble { ..furthest, index: count - 1 }) } else { :no_help }
+  claim result.made <= count and makes_first(show, result.made, result.frames)
+  claim if result.trouble is some(trouble) {
+    trouble.is_true_of(show) and trouble.index == count - 1
   }
 
-  :planned(frames)
+  last_kept = show.keepers[..count].find_last_where(row => row.any(keeper => keeper is not none))
+    else return Outcome { made: 0, frames: opening(show) }
+  casting = Casting(show, last_kept + 1)
+  var work = 0
+  var outcome = follow(show, count, casting.guide(), edit work)
+  trouble = copy outcome.trouble else return outcome
+  is_cut_short = trouble.at < count - 1 and last_kept == count - 1
+  if is_cut_short and last_move_trouble(show, casting) is some(later) {
+    return Outcome { ..outcome, trouble: later }
+  }
+
+  is_unsafe = trouble.obstacle is :unsolved(_) and casting.is_in_reach()
+  if is_unsafe { outcome = recast(show, count, casting, outcome, edit work) }
+  is_telling = trouble.at == count - 1 or is_unsafe and last_kept == count - 1
+  told = if is_telling {
+    outcome.trouble.map(each => Trouble { ..each, index: count - 1 })
+  } else {
+    none
+  }
+
+  Outcome { ..outcome, trouble: told }
 }
 
 // Returns what would rule out the casting's last move, even if all the moves before it were safe.
@@ -135,19 +142,20 @@ fn last_move_trouble(show: Show, casting: Casting) -> Trouble? {
 }
 
 // A casting knows nothing of dancers getting in each other's way. So after each failure, the walks
-// of the dancers in trouble cost more, until it's cheaper to go by other spots. `furthest` is
-// left with the first of the latest moves that had no safe paths.
+// of the dancers in trouble cost more, until it's cheaper to go by other spots. Returns a plan, or
+// else the first try that got furthest before it found no safe paths.
 fn recast(
   show: Show,
   count: Int,
   take casting: Casting,
-  edit furthest: Trouble,
+  take first: Outcome,
   edit work: Int,
-) -> List<Frame>? {
-  proved require 0 <= count <= show.formations.size
-  claim if result is some(frames) { makes_first(show, count, frames) }
+) -> Outcome {
+  proved require first.is_planned_or_unsolved(show, count)
+  claim result.is_planned_or_unsolved(show, count) and result.made >= first.made
 
-  var trouble = copy furthest
+  var trouble = copy first.trouble else return first
+  var furthest = first
   var tried: List<(List<Permits>, Trouble)> = [(casting.guide(), trouble)]
   for _ in 0..max_recasts {
     if work > max_work or trouble.at >= casting.count() { break }
@@ -156,16 +164,14 @@ fn recast(
     if tried.first_where(earlier => earlier.0 == guide) is some(earlier) {
       trouble = copy earlier.1
     } else if casting.is_in_reach() {
-      return follow(show, count, guide, edit work) catch latest {
-        trouble = latest
-        if trouble.obstacle is :unsolved(_) and trouble.at > furthest.at { furthest = copy trouble }
-        tried.push((guide, copy trouble))
-        continue
-      }
+      latest = follow(show, count, guide, edit work)
+      trouble = copy latest.trouble else return latest
+      tried.push((guide, copy trouble))
+      if trouble.obstacle is :unsolved(_) and latest.made > furthest.made { furthest = latest }
     }
   }
 
-  none
+  furthest
 }
 
 // Returns where the dancers at fault began the transition, as a casting numbers its places.
@@ -178,19 +184,19 @@ fn places_at_fault(show: Show, trouble: Trouble) -> List<Int> {
   )
 }
 
-fn follow(show: Show, count: Int, guide: [Permits], edit work: Int) -> List<Frame> {
+fn follow(show: Show, count: Int, guide: [Permits], edit work: Int) -> Outcome {
   proved require 0 <= count <= show.formations.size
-  claim if succeeds { makes_first(show, count, result) }
-  claim if fails trouble {
-    trouble.at < count and trouble.is_met_in(show, trouble.at < guide.size)
-  }
+  claim result.is_try_at(show, count)
+  claim if result.trouble is some(trouble) { trouble.is_met_in(show, trouble.at < guide.size) }
 
   var frames = opening(show)
   for index in 0..count {
-    advance(show, index, guide.get(index), edit frames, edit work)
+    advance(show, index, guide.get(index), edit frames, edit work) catch trouble {
+      return Outcome { made: index, frames, trouble }
+    }
   }
 
-  frames
+  Outcome { made: count, frames }
 }
 
 fn opening(show: Show) -> List<Frame> { [show.dancers.map(dancer => dancer.start)] }
@@ -288,6 +294,20 @@ pub spec fn Trouble.is_true_of(self, show: Show) -> Bool {
 // A shortage under advice may be the advice's fault, and then it says nothing of the show.
 spec fn Trouble.is_met_in(self, show: Show, is_advised: Bool) -> Bool {
   not @is_certain and (@is_true_of(show) or is_advised and @obstacle is not :unsolved(_))
+}
+
+// Whether it makes the first `count` formations, or has trouble with the first that it doesn't.
+spec fn Outcome.is_try_at(self, show: Show, count: Int) -> Bool {
+  count <= show.formations.size
+    and makes_first(show, @made, @frames)
+    and if @trouble is some(trouble) { trouble.at == @made < count } else { @made == count }
+}
+
+spec fn Outcome.is_planned_or_unsolved(self, show: Show, count: Int) -> Bool {
+  @is_try_at(show, count)
+    and if @trouble is some(trouble) {
+      trouble.obstacle is :unsolved(_) and trouble.is_met_in(show, false)
+    }
 }
 
 spec fn is_part_of(show: Show, index: Int, transition: Transition) -> Bool {
