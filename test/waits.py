@@ -1,23 +1,8 @@
 #!/usr/bin/env python3
-# Times refusals by the built program, $PROGRAM. Times are the processor's, so that they don't depend
-# on what else the machine is doing.
-import os
+# Times the refusal of a long show with one wrong count.
 import random
-import resource
-import subprocess
 
-
-def run(text, seconds):
-    def limit():
-        resource.setrlimit(resource.RLIMIT_CPU, (int(seconds) + 1, int(seconds) + 1))
-
-    before = os.times()
-    command = [os.environ["PROGRAM"], "-"]
-    result = subprocess.run(command, input=text, text=True, capture_output=True, preexec_fn=limit)
-    after = os.times()
-    taken = sum(after[2:4]) - sum(before[2:4])
-    assert result.returncode in (0, 1) and taken <= seconds, f"no answer in {seconds:.1f} seconds"
-    return result, taken
+from timed import run
 
 
 # A band that shuffles back and forth, while a soloist goes from corner to corner. `counts` has those
