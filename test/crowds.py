@@ -1,5 +1,5 @@
 #!/usr/bin/env python3
-# A crowd gets sheets or a refusal within a minute.
+# A crowd gets sheets or a refusal within a minute. slow/jams.py has more of them.
 from timed import block, crowd, run
 
 # A thousand dancers turn their block in whole numbers, and a thousand make a half turn in tenths.
