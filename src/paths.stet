@@ -13,8 +13,13 @@ import ./show { Counts, Limits }
 // How many rounds of pushing to try, before allowing more bends.
 const max_rounds = 1000
 
+// Until paths may bend on every count, each try gets one part in this many of the work that's left.
+// A few bends are seldom enough for a crowd, so most is kept for the last try.
+const early_share = 8
+
 // A frame for each count from 0, and what's still wrong with them. `work` is how many times a
-// dancer's step was tested along the way.
+// dancer's step was tested along the way. In a jam, mending takes longer, so the dancers in each
+// breach are counted instead.
 pub data Attempt { frames: List<Frame>, faults: List<Fault>, work: Int }
 
 // A count on which paths may bend, and where everyone is then.
@@ -41,7 +46,8 @@ spec fn has_everyone(limits: Limits, dancers: Int, frame: [Point]) -> Bool {
   frame.size == dancers and is_on_stage(limits, frame) and is_on_grid(limits.decimals, frame)
 }
 
-pub fn lay_out(limits: Limits, from: Frame, to: Frame, counts: Counts) -> Attempt {
+// Pushing stops once the work is over `max_work`.
+pub fn lay_out(limits: Limits, from: Frame, to: Frame, counts: Counts, max_work: Int) -> Attempt {
   proved require from.size == to.size, is_on_stage(limits, from), is_on_stage(limits, to)
   proved require is_on_grid(limits.decimals, from), is_on_grid(limits.decimals, to)
   claim result.is_honest(limits, from, counts) and result.frames[counts] == to
@@ -59,7 +65,13 @@ pub fn lay_out(limits: Limits, from: Frame, to: Frame, counts: Counts) -> Attemp
     }
 
     bends = halve_legs(bends, frames)
-    settle(limits, edit bends, edit work)
+    limit = if bends.size == frames.size {
+      max_work
+    } else {
+      work + (max_work - work) / early_share
+    }
+
+    settle(limits, edit bends, limit, edit work)
   }
 }
 
@@ -100,8 +112,9 @@ spec fn are_nudged(limits: Limits, was: [Bend], now: [Bend]) -> Bool {
     }
 }
 
-// Mends breaches until there are none, or the rounds run out. Mending one may cause others.
-fn settle(limits: Limits, edit bends: [Bend], edit work: Int) {
+// Mends breaches until there are none, or the rounds or the work run out. Mending one may cause
+// others.
+fn settle(limits: Limits, edit bends: [Bend], max_work: Int, edit work: Int) {
   proved require bends.size >= 2
   claim are_nudged(limits, old bends, bends)
 
@@ -112,13 +125,13 @@ fn settle(limits: Limits, edit bends: [Bend], edit work: Int) {
   // The seed is fixed, so that a file always gives the same sheets.
   var rng = random.new(1)
   for _ in 0..max_rounds {
-    if not is_due.has(true) { return }
+    if not is_due.has(true) or work > max_work { return }
     for end in 1..=last {
       if not is_due[end] { continue }
       counts = bends[end].count - bends[end - 1].count
       leg = Leg { counts, is_start_free: end > 1, is_end_free: end < last }
       breaches = faults.breaches(limits, bends[end - 1].frame, bends[end].frame, counts)
-      work += bends[end].frame.size
+      work += max(bends[end].frame.size, 2 * breaches.size)
       for breach in breaches {
         nudge.mend(limits, leg, breach, edit bends[end - 1].frame, edit bends[end].frame, edit rng)
       }

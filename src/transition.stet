@@ -19,6 +19,9 @@ const max_retries = 150
 // would make the answer depend on the machine.
 const max_work = 20_000_000
 
+// One try may go on for longer, as a thousand dancers who all cross need most of this.
+const max_try_work = 50_000_000
+
 // What's added to the cost of giving a dancer a spot, as that has led to trouble before. Each retry
 // adds less than 5e16.
 type Penalty = Int where 0 <= it <= max_retries * 50_000_000_000_000_000
@@ -196,7 +199,7 @@ fn Transition.attempt(self, choices: [Int]) -> Attempt {
   proved require @is_shared_out_by(choices)
   claim @is_tried_by(result)
 
-  paths.lay_out(@limits, @from, @places(choices), @counts)
+  paths.lay_out(@limits, @from, @places(choices), @counts, max_try_work)
 }
 
 fn Transition.places(self, choices: [Int]) -> Frame { choices.map(spot => @spots[spot]) }
