@@ -40,6 +40,8 @@ None.
 - Starting places that are too close count as trouble in transition 1.
 - One wrong count in a long show's last formation is refused in at most twice the time that the
   corrected show takes to plan.
+- A thousand dancers get sheets or a refusal for a transition within a minute. The search is limited
+  by its work, and never by a clock.
 - A shortage after the first transition is told from where the best try left the dancers. If that
   try stopped short of a formation with kept spots, it's told from where they were heading.
 - When several tries find no safe paths, the one that got furthest into the show is told.

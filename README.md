@@ -102,7 +102,8 @@ The exit code is 0 with sheets, 1 with no safe plan, 2 for a mistake in the file
 Dancers get the spots in reach that make the squares of their distances add up to the least, and go
 straight there. If that isn't safe, paths may bend half way, then at the quarters, and so on down to
 every count, while those who come too close are pushed apart. If that fails, the dancers in trouble
-try other spots. A thousand dancers take a few seconds for each transition, and longer to give up.
+try other spots. A thousand dancers take a few seconds for each transition. The work on one is
+limited, so a crowd that jams is refused in about 20 seconds, even if more pushing would have freed it.
 
 Paths only ever go by places that the sheets can show. The search gives up more often where those
 are about as far apart as a step or the least distance, as for a crowd with `decimals 0` in meters.

@@ -8,7 +8,7 @@ import ./plan {
 }
 import ./prospects
 import ./show { Show }
-import ./transition { Obstacle, Transition }
+import ./transition { DeadEnds, Obstacle, Transition }
 
 part proofs/planner
 
@@ -62,19 +62,25 @@ fn find_frames(show: Show) -> List<Frame> {
   claim if fails trouble { trouble.is_true_of(show) }
 
   count = show.formations.size
-  whole = look_ahead(show, count)
+  var dead_ends = DeadEnds()
+  whole = look_ahead(show, count, edit dead_ends)
   if whole.made == count { return whole.frames }
 
   is_large = count * show.dancers.size > max_spots_to_start_over
   first = if is_large { whole.made } else { 0 }
   var frames = if is_large { copy whole.frames } else { opening(show) }, work = 0
   for index in first..count {
-    advance(show, index, none, edit frames, edit work) catch trouble {
+    advance(show, index, none, edit frames, edit dead_ends, edit work) catch trouble {
       if trouble.obstacle is :crowded_start(_) | :crowded_spots(_, _) {
         fail verdict(show, trouble, trouble)
       }
 
-      outcome = if index + 1 == count { copy whole } else { look_ahead(show, index + 1) }
+      outcome = if index + 1 == count {
+        copy whole
+      } else {
+        look_ahead(show, index + 1, edit dead_ends)
+      }
+
       if outcome.made == index + 1 {
         frames = outcome.frames
       } else if trouble.obstacle is :out_of_reach(_) and outcome.trouble is some(better) {
@@ -91,7 +97,7 @@ fn find_frames(show: Show) -> List<Frame> {
 
 // Plans the first `count` formations with all their kept spots in view, if there are any. It only
 // tells of trouble that would explain why the last of them can't be made.
-fn look_ahead(show: Show, count: Int) -> Outcome {
+fn look_ahead(show: Show, count: Int, edit dead_ends: DeadEnds) -> Outcome {
   proved require 0 <= count <= show.formations.size
   claim result.made <= count and makes_first(show, result.made, result.frames)
   claim if result.trouble is some(trouble) {
@@ -102,7 +108,7 @@ fn look_ahead(show: Show, count: Int) -> Outcome {
     else return Outcome { made: 0, frames: opening(show) }
   casting = Casting(show, last_kept + 1)
   var work = 0
-  var outcome = follow(show, count, casting.guide(), edit work)
+  var outcome = follow(show, count, casting.guide(), edit dead_ends, edit work)
   trouble = copy outcome.trouble else return outcome
   is_cut_short = trouble.at < count - 1 and last_kept == count - 1
   if is_cut_short and last_move_trouble(show, casting) is some(later) {
@@ -110,7 +116,10 @@ fn look_ahead(show: Show, count: Int) -> Outcome {
   }
 
   is_unsafe = trouble.obstacle is :unsolved(_) and casting.is_in_reach()
-  if is_unsafe { outcome = recast(show, count, casting, outcome, edit work) }
+  if is_unsafe {
+    outcome = recast(show, count, casting, outcome, edit dead_ends, edit work)
+  }
+
   is_telling = trouble.at == count - 1 or is_unsafe and last_kept == count - 1
   told = if is_telling {
     outcome.trouble.map(each => Trouble { ..each, index: count - 1 })
@@ -149,6 +158,7 @@ fn recast(
   count: Int,
   take casting: Casting,
   take first: Outcome,
+  edit dead_ends: DeadEnds,
   edit work: Int,
 ) -> Outcome {
   proved require first.is_planned_or_unsolved(show, count)
@@ -164,7 +174,7 @@ fn recast(
     if tried.first_where(earlier => earlier.0 == guide) is some(earlier) {
       trouble = copy earlier.1
     } else if casting.is_in_reach() {
-      latest = follow(show, count, guide, edit work)
+      latest = follow(show, count, guide, edit dead_ends, edit work)
       trouble = copy latest.trouble else return latest
       tried.push((guide, copy trouble))
       if trouble.obstacle is :unsolved(_) and latest.made > furthest.made { furthest = latest }
@@ -184,14 +194,20 @@ fn places_at_fault(show: Show, trouble: Trouble) -> List<Int> {
   )
 }
 
-fn follow(show: Show, count: Int, guide: [Permits], edit work: Int) -> Outcome {
+fn follow(
+  show: Show,
+  count: Int,
+  guide: [Permits],
+  edit dead_ends: DeadEnds,
+  edit work: Int,
+) -> Outcome {
   proved require 0 <= count <= show.formations.size
   claim result.is_try_at(show, count)
   claim if result.trouble is some(trouble) { trouble.is_met_in(show, trouble.at < guide.size) }
 
   var frames = opening(show)
   for index in 0..count {
-    advance(show, index, guide.get(index), edit frames, edit work) catch trouble {
+    advance(show, index, guide.get(index), edit frames, edit dead_ends, edit work) catch trouble {
       return Outcome { made: index, frames, trouble }
     }
   }
@@ -202,7 +218,14 @@ fn follow(show: Show, count: Int, guide: [Permits], edit work: Int) -> Outcome {
 fn opening(show: Show) -> List<Frame> { [show.dancers.map(dancer => dancer.start)] }
 
 // Adds the transition to the formation at `index`, with everyone on a spot that they're advised to.
-fn advance(show: Show, index: Int, advice: Permits?, edit frames: List<Frame>, edit work: Int) {
+fn advance(
+  show: Show,
+  index: Int,
+  advice: Permits?,
+  edit frames: List<Frame>,
+  edit dead_ends: DeadEnds,
+  edit work: Int,
+) {
   proved require index < show.formations.size, makes_first(show, index, frames)
   claim if succeeds { makes_first(show, index + 1, frames) }
   claim if fails trouble {
@@ -210,7 +233,7 @@ fn advance(show: Show, index: Int, advice: Permits?, edit frames: List<Frame>, e
   }
 
   transition = transition_to(show, index, frames[frames.size - 1], advice)
-  solved = transition.solve(edit work) catch obstacle {
+  solved = transition.solve(edit dead_ends, edit work) catch obstacle {
     fail Trouble { index, at: index, transition, obstacle }
   }
 

@@ -114,14 +114,34 @@ pub spec fn Transition.is_shared_out_by(self, choices: [Int]) -> Bool {
   @allows(choices) and every dancer, spot in choices { @reaches(dancer, spot) }
 }
 
-// Returns a frame for each count, beginning with `from`. It adds the search's work to `work`.
-pub fn Transition.solve(self, edit work: Int) -> List<Frame> {
+// The transitions that the search has given up on. A show with kept spots can come to the same one
+// several times, and giving up is slow.
+pub type DeadEnds { met: List<DeadEnd> = [] }
+  claim every each in @met { each.obstacle.is_true_of(each.transition) }
+
+type DeadEnd { transition: Transition, obstacle: Obstacle, work: Int }
+
+pub fn DeadEnds.new() -> DeadEnds { DeadEnds {} }
+
+// Returns a frame for each count, beginning with `from`. It adds the search's work to `work`, and
+// that's the same for a dead end that's remembered.
+pub fn Transition.solve(self, edit dead_ends: DeadEnds, edit work: Int) -> List<Frame> {
   claim if succeeds { @is_solved_by(result) }
   claim if fails obstacle { obstacle.is_true_of(self) }
 
+  if dead_ends.met.first_where(each => each.transition == self) is some(known) {
+    work += known.work
+    fail known.obstacle
+  }
+
   best = @search(@first_choices())
   work += best.work
-  if not best.faults.is_empty() { fail Obstacle.unsolved(best.faults) }
+  if not best.faults.is_empty() {
+    obstacle = Obstacle.unsolved(best.faults)
+    dead_ends.met.push(DeadEnd { transition: self, obstacle, work: best.work })
+    fail obstacle
+  }
+
   proof plan.safe_arrival_fills(@limits, best.frames[@counts - 1], best.frames[@counts], @spots)
   proof pigeonhole(best.frames[@counts], place => place, @spots)
   best.frames
