@@ -1,4 +1,5 @@
 // Moves with counts to spare, judged by how far the dancers walk. test/walks.py tries every count.
+import random
 import ./judge { Asked, Place, letter, squared_gap }
 import ./planner
 import ./sheets
@@ -53,4 +54,25 @@ test "a block of nine keeps together in a slow half turn" {
 test "so does a block of twenty-four" {
   set_time_limit(120s)
   expect_half_turn(block(6, 4, 1500), each(16, 64), 800, 16_000.0)
+}
+
+// Neither a high speed, nor a dancer who needs most of the counts, may excuse a far detour.
+test "when up to eight dancers change places at leisure, none goes far out of their way" (
+  seed: u64,
+) {
+  set_time_limit(120s)
+  var rng = random.new(seed)
+  floor = if rng.below(2) == 0 { block(4, 3, 1000) } else { block(8, 1, 1000) }
+  (size, counts) = (rng.between(2, 8), rng.between(32, 128))
+  var from = rng.sample(floor, size), to = rng.sample(floor, size)
+  if rng.below(3) == 0 {
+    from.push((-20_000, 30_000))
+    to.push((-20_000 + 500 * counts, 30_000))
+  }
+
+  speed = [750, 2000, 5000][rng.below(3)]
+  asked = Asked { ..move(from, to, counts, 1000, rng.between(1, 3)), speed }
+  for dancer, walk in walks(asked) {
+    expect walk <= length(from[dancer], to[dancer]) + 10.0 * F64(asked.distance)
+  }
 }
