@@ -1,7 +1,10 @@
 # Notes
 
 ## Open questions
-None.
+- Does rule 15 have to hold where a straight plan was only found by luck? Two kinds of show with kept
+  spots could now get other sheets. One was given other spots because a bent move failed, and that
+  move may now succeed. The other has over 1,000 spots in all, and was only planned by starting over a
+  formation at a time, which took minutes in a long show. No such straight show has been seen.
 
 ## What must always hold
 1. Nobody is asked to move faster than the top speed.
@@ -22,8 +25,10 @@ None.
 11. If spots are kept for just one dancer, a show is never refused for reach when its spots can be
     shared out with every walk in reach.
 12. Every `x` and `y` on a sheet has exactly the decimal places that the file asks for.
-13. A show with no `decimals` line, or with `decimals 3`, gets the same sheets or refusal as it did
-    before there was such a line.
+13. A show with no `decimals` line gets the same sheets or refusal as with `decimals 3`.
+14. The same file always gets the same answer.
+15. A change to the search may move bent paths. But a show in which everyone walks straight keeps its
+    sheets, and ordinary shows are refused no more often.
 
 ## Other rules
 - Exactly the top speed, exactly the least distance and the very edge of the stage are all allowed.
@@ -45,7 +50,8 @@ None.
 - A shortage after the first transition is told from where the best try left the dancers. If that
   try stopped short of a formation with kept spots, it's told from where they were heading.
 - When several tries find no safe paths, the one that got furthest into the show is told.
-- A move that the search gives up on isn't tried in fewer counts.
+- When a move is tried again in fewer counts, everyone in it arrives early and holds, even those who
+  walk straight. If that fails too, the refusal tells of the try in all its counts.
 - Reach, and the counts that a dancer "needs", go by the speed alone, whatever the `decimals`.
 - The line about `decimals` isn't one of the ten lines of detail, and follows "And N more". A "too
   fast" that's among those left out doesn't bring it.
@@ -70,4 +76,3 @@ None.
 - A refusal spells a dancer's or a group's name as it was declared.
 - A line ends with LF or CR LF. Any other line break inside a line, such as a lone CR, is refused,
   even in a comment.
-- The same file always gives the same sheets.

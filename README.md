@@ -105,6 +105,26 @@ every count, while those who come too close are pushed apart. If that fails, the
 try other spots. A thousand dancers take a few seconds for each transition. The work on one is
 limited, so a crowd that jams is refused in about 20 seconds, even if more pushing would have freed it.
 
+Pushing can send dancers far away when they have counts to spare. So if a detour adds more than twice
+the least distance to anyone's walk, or no safe paths were found, the move is tried again with
+everyone on a leash around their straight line, in only as many counts as that calls for. They then
+hold until the formation's count. The leash begins at the least distance, and grows by half until the
+paths are safe. Detours aren't the shortest there are, but in any counts up to 128, at `speed 0.75`
+and with `decimals` 1, 2 or 3:
+
+| Move | From | No walk is over |
+|-|-|-|
+| Two neighbors 1 apart trade places, at `distance 1` | 4 counts | 4 |
+| A 3 by 3 block, spaced 1, makes a half turn, at `distance 0.8` | 12 counts | 10 |
+| A 6 by 4 block, spaced 1.5, does the same | 16 counts | 16 |
+
+With up to eight dancers and time and room to spare, expect no detour to add more than ten times the
+least distance, or somewhat more with `decimals 0`. **The limit is a large tangle.** The leashes get
+a few seconds' work for each transition, and if none succeeds, the far detour stays, and only the top
+speed and the stage limit it. A hundred dancers who all cross in a half turn still gain, but two
+hundred don't, and may walk 80 out of their way. Give such a move fewer counts, and add a formation
+that holds.
+
 Paths only ever go by places that the sheets can show. The search gives up more often where those
 are about as far apart as a step or the least distance, as for a crowd with `decimals 0` in meters.
 
@@ -122,7 +142,8 @@ kept, or even if each dancer had their pick of the earlier spots that they may t
 **was found**" means that the search gave up, and there may be a plan all the same. It misses most
 when dancers stand at exactly the least distance against the stage's edge, which is where a file
 with no `stage` line puts them. So try a larger stage or slightly wider spacing first. More counts
-or more speed usually help too, but a move that's planned in a few counts can be refused in many.
+or more speed usually help too, though a large tangle that's planned in a few counts can be refused in
+many.
 
 ## What's proved, and what's tested
 
@@ -178,15 +199,15 @@ Three things behind a refusal aren't proved:
   "exists" is said when a dancer can't get to their own spot by any earlier ones. Both are tested on
   small shows against trying every way.
 - That dancers can trade places, reverse a line and cross a ring, in thousandths and in tenths.
+- How long detours are. The three moves above are tried in every count, and small moves at random.
+- How long a refusal takes, for a long show with a wrong count and for crowds that jam.
+- That a typo far from the kept spots gets only the dancers near it named, in small shows.
 - A sheet's `step` column, and the formation and spot that are named beside it.
 - The formations' names in a refusal and whom it says a spot is kept for, which transition and which
   kind of trouble come first, which side a shortage is told from, and that two wings are reported
   just as each is alone.
 
-**Neither proved nor tested:** that a detour stays short when there are many counts to spare. Two
-dancers who stand at exactly the least distance and trade places can be sent far across the stage
-and back (see REVIEWS.md).
-
 The tests read the sheets and refusals of random shows, from thousandths to the largest stage, and
 judge them with code of their own. That uses whole numbers, and finds the very instant when two
-dancers are nearest. A script judges the paths of a thousand dancers exactly too.
+dancers are nearest. A script judges the paths of a thousand dancers exactly too. slow/jams.py times
+more crowds than the gate has time for, and is run by hand with the built program in `PROGRAM`.

@@ -55,6 +55,20 @@ pub fn mend(
   }
 }
 
+// Brings each dancer back to within `leash` of their place in `homes`, along each axis.
+pub fn rein_in(limits: Limits, homes: [Point], leash: Int, edit frame: [Point]) {
+  claim if is_on_stage(limits, old frame) { is_on_stage(limits, frame) }
+  claim if is_on_grid(limits.decimals, old frame) { is_on_grid(limits.decimals, frame) }
+
+  for dancer, home in homes {
+    Point { x, y } = frame[dancer]
+    if max((x - home.x).abs(), (y - home.y).abs()) <= leash { continue }
+    near_x = x.clamp(home.x - leash, home.x + leash)
+    near_y = y.clamp(home.y - leash, home.y + leash)
+    frame[dancer] = nearest_place(limits, F64(near_x), F64(near_y))
+  }
+}
+
 fn shorten(limits: Limits, leg: Leg, edit from: Point, edit to: Point, edit rng: random.Rng) {
   if limits.can_reach(from, to, leg.counts) { return }
   step = Vector.between(from, to)
@@ -121,23 +135,21 @@ fn dither(decimals: Decimals, edit rng: random.Rng) -> F64 {
   if decimals == max_decimals { 0.0 } else { (rng.float() - 0.5) * F64(grid.spacing(decimals)) }
 }
 
-// A dancer who is pushed against the edge of the stage slides along it.
 fn push(limits: Limits, edit place: Point, by: Vector, edit rng: random.Rng) {
   claim limits.stage.has(place) and grid.has(limits.decimals, place)
 
+  x = F64(place.x) + by.x + dither(limits.decimals, edit rng)
+  y = F64(place.y) + by.y + dither(limits.decimals, edit rng)
+  place = nearest_place(limits, x, y)
+}
+
+// A dancer who is pushed against the edge of the stage slides along it.
+fn nearest_place(limits: Limits, x: F64, y: F64) -> Point {
+  claim limits.stage.has(result) and grid.has(limits.decimals, result)
+
   Limits { stage, decimals, .. } = limits
-  place = Point {
-    x: grid.nearest(
-      decimals,
-      F64(place.x) + by.x + dither(decimals, edit rng),
-      stage.low.x,
-      stage.high.x,
-    ),
-    y: grid.nearest(
-      decimals,
-      F64(place.y) + by.y + dither(decimals, edit rng),
-      stage.low.y,
-      stage.high.y,
-    ),
+  Point {
+    x: grid.nearest(decimals, x, stage.low.x, stage.high.x),
+    y: grid.nearest(decimals, y, stage.low.y, stage.high.y),
   }
 }

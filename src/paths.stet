@@ -22,6 +22,10 @@ const early_share = 8
 // breach are counted instead.
 pub data Attempt { frames: List<Frame>, faults: List<Fault>, work: Int }
 
+// Keeps each dancer's bends within `length` of their place in `homes`, which has a frame for every
+// count.
+pub data Leash { homes: List<Frame>, length: Int }
+
 // A count on which paths may bend, and where everyone is then.
 type Bend { count: Int, frame: Frame }
 
@@ -47,7 +51,14 @@ spec fn has_everyone(limits: Limits, dancers: Int, frame: [Point]) -> Bool {
 }
 
 // Pushing stops once the work is over `max_work`.
-pub fn lay_out(limits: Limits, from: Frame, to: Frame, counts: Counts, max_work: Int) -> Attempt {
+pub fn lay_out(
+  limits: Limits,
+  from: Frame,
+  to: Frame,
+  counts: Counts,
+  max_work: Int,
+  leash: Leash? = none,
+) -> Attempt {
   proved require from.size == to.size, is_on_stage(limits, from), is_on_stage(limits, to)
   proved require is_on_grid(limits.decimals, from), is_on_grid(limits.decimals, to)
   claim result.is_honest(limits, from, counts) and result.frames[counts] == to
@@ -71,8 +82,15 @@ pub fn lay_out(limits: Limits, from: Frame, to: Frame, counts: Counts, max_work:
       work + (max_work - work) / early_share
     }
 
-    settle(limits, edit bends, limit, edit work)
+    settle(limits, edit bends, leash, limit, edit work)
   }
+}
+
+// Returns a frame for every count, with everyone going straight at an even pace.
+pub fn even_walks(decimals: Decimals, from: Frame, to: Frame, counts: Counts) -> List<Frame> {
+  proved require from.size == to.size, is_on_grid(decimals, from), is_on_grid(decimals, to)
+
+  fill_in(decimals, [Bend { count: 0, frame: from }, Bend { count: counts, frame: to }])
 }
 
 fn halve_legs(bends: [Bend], frames: [Frame]) -> List<Bend> {
@@ -114,7 +132,7 @@ spec fn are_nudged(limits: Limits, was: [Bend], now: [Bend]) -> Bool {
 
 // Mends breaches until there are none, or the rounds or the work run out. Mending one may cause
 // others.
-fn settle(limits: Limits, edit bends: [Bend], max_work: Int, edit work: Int) {
+fn settle(limits: Limits, edit bends: [Bend], leash: Leash?, max_work: Int, edit work: Int) {
   proved require bends.size >= 2
   claim are_nudged(limits, old bends, bends)
 
@@ -134,6 +152,17 @@ fn settle(limits: Limits, edit bends: [Bend], max_work: Int, edit work: Int) {
       work += max(bends[end].frame.size, 2 * breaches.size)
       for breach in breaches {
         nudge.mend(limits, leg, breach, edit bends[end - 1].frame, edit bends[end].frame, edit rng)
+      }
+
+      if leash is some(held) and not breaches.is_empty() {
+        for moved in max(end - 1, 1)..=min(end, last - 1) {
+          nudge.rein_in(
+            limits,
+            held.homes[bends[moved].count],
+            held.length,
+            edit bends[moved].frame,
+          )
+        }
       }
 
       if breaches.is_empty() {

@@ -1,5 +1,6 @@
 // Plans the way from one formation to the next.
 import random
+import ./detours
 import ./faults { Fault, come_too_close }
 import ./geometry { Point, Step, are_too_close, is_no_longer_than, max_length, squared_distance }
 import ./grid
@@ -134,7 +135,7 @@ pub fn Transition.solve(self, edit dead_ends: DeadEnds, edit work: Int) -> List<
     fail known.obstacle
   }
 
-  best = @search(@first_choices())
+  best = detours.shorten(@limits, @from, @counts, @search(@first_choices()))
   work += best.work
   if not best.faults.is_empty() {
     obstacle = Obstacle.unsolved(best.faults)

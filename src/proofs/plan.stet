@@ -35,6 +35,25 @@ pub proof fn safe_arrival_fills(limits: Limits, before: [Point], after: [Point],
   pigeonhole(after, place => place, spots)
 }
 
+// Dancers who arrive safely can stand there for as long as they like.
+pub proof fn holding_is_safe(limits: Limits, frames: [Frame], counts: Size) {
+  require frames.size >= 2, obeys_limits(limits, frames)
+
+  spec last = frames[frames.size - 1]
+  claim obeys_limits(limits, frames + List.filled(counts, last))
+
+  safe_count_has_room(limits, frames[frames.size - 2], last)
+  prove every a in 0..last.size {
+    every b in 0..a {
+      are_always_apart(step_at(last, last, a), step_at(last, last, b), limits.distance)
+    }
+  } by {
+    geometry.apart_when_still(last[a], last[b], limits.distance)
+  }
+
+  prove is_safe_count(limits, last, last)
+}
+
 // However dancers wait or bend, they get no further than the top speed times the counts.
 pub proof fn reach_is_limited(limits: Limits, frames: [Frame], dancer: Int, counts: Int) {
   require obeys_limits(limits, frames), 0 <= counts < frames.size
