@@ -50,8 +50,6 @@ pub proof fn holding_is_safe(limits: Limits, frames: [Frame], counts: Size) {
   } by {
     geometry.apart_when_still(last[a], last[b], limits.distance)
   }
-
-  prove is_safe_count(limits, last, last)
 }
 
 // However dancers wait or bend, they get no further than the top speed times the counts.
