@@ -157,6 +157,17 @@ test "if the cheapest casting has no safe paths, dancers go by other spots" {
   expect point_text(found.frames[2][0]) == "(3, 2)"
 }
 
+test "other spots that are reached by straight walks come before a move that needs a leash" {
+  set_time_limit(120s)
+  limits = "speed 0.75, distance 1, decimals 1, stage -50 -50 to 50 50"
+  found = planned(limits, "0 0, 1 0, 2 1, 1 1", [
+    (92, "2 0, 0 1, 1 0, 1 1"),
+    (30, "-6 6 for A, -2 4 for B, 2 -2 for C, 6 6 for D"),
+  ])
+  expect found.frames[46].map(point_text) == ["(0, 0.5)", "(1, 0)", "(2, 0.5)", "(1, 1)"]
+  expect found.frames[92].map(point_text) == ["(0, 1)", "(1, 0)", "(2, 0)", "(1, 1)"]
+}
+
 test "an even walk goes by the nearest places that can be printed" {
   found = planned("speed 0.75, distance 1, decimals 1", "0 0", [(3, "1 -0.1")])
   expect path(found, 0) == "(0, 0) (0.3, 0) (0.7, -0.1) (1, -0.1)"
