@@ -1,10 +1,10 @@
 # Notes
 
 ## Open questions
-- Does rule 15 have to hold where a straight plan was only found by luck? Two kinds of show with kept
-  spots could now get other sheets. One was given other spots because a bent move failed, and that
-  move may now succeed. The other has over 1,000 spots in all, and was only planned by starting over a
-  formation at a time, which took minutes in a long show. No such straight show has been seen.
+- Does rule 15 outrank a quick refusal? A show of over 1,000 spots in all, whose kept spots can't be
+  planned as a whole, no longer starts over from its first formation, as that took minutes. Starting
+  over could find a plan by luck, so such a show might now get other sheets, or none. Tried on small
+  shows, the shortcut lost 1 plan in 25,000, and changed no straight one.
 
 ## What must always hold
 1. Nobody is asked to move faster than the top speed.
@@ -50,6 +50,7 @@
 - A shortage after the first transition is told from where the best try left the dancers. If that
   try stopped short of a formation with kept spots, it's told from where they were heading.
 - When several tries find no safe paths, the one that got furthest into the show is told.
+- Other spots are tried before a move that failed is tried on a leash.
 - When a move is tried again in fewer counts, everyone in it arrives early and holds, even those who
   walk straight. If that fails too, the refusal tells of the try in all its counts.
 - Reach, and the counts that a dancer "needs", go by the speed alone, whatever the `decimals`.

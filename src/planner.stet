@@ -51,18 +51,27 @@ pub fn plan_show(show: Show) -> Plan {
   // Whatever the search finds passes the final check, so the panic below can't happen.
   claim Plan.check never returned none
 
-  Plan.check(show, find_frames(show)) else panic("the search returned a plan that breaks a rule")
+  // A move that fails may be avoided by other spots, where everyone may even walk straight. So with
+  // kept spots, it's only tried on a leash once the show has failed without that.
+  var dead_ends = DeadEnds(show.keepers.all(row => row.all(keeper => keeper is none)))
+  frames = find_frames(show, edit dead_ends) catch first {
+    if first.is_certain or not dead_ends.turn_to_last_resort() { fail first }
+    find_frames(show, edit dead_ends) catch second {
+      fail if second.index < first.index { first } else { second }
+    }
+  }
+
+  Plan.check(show, frames) else panic("the search returned a plan that breaks a rule")
 }
 
 // If the show can't be planned as a whole, this starts over and adds a formation at a time, looking
 // ahead to any that it can't add. So it fails at just the formation where the show, cut off there,
 // would. A large show carries on from as far as the whole got.
-fn find_frames(show: Show) -> List<Frame> {
+fn find_frames(show: Show, edit dead_ends: DeadEnds) -> List<Frame> {
   claim if succeeds { makes_first(show, show.formations.size, result) }
   claim if fails trouble { trouble.is_true_of(show) }
 
   count = show.formations.size
-  var dead_ends = DeadEnds()
   whole = look_ahead(show, count, edit dead_ends)
   if whole.made == count { return whole.frames }
 

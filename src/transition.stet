@@ -116,13 +116,28 @@ pub spec fn Transition.is_shared_out_by(self, choices: [Int]) -> Bool {
 }
 
 // The transitions that the search has given up on. A show with kept spots can come to the same one
-// several times, and giving up is slow.
-pub type DeadEnds { met: List<DeadEnd> = [] }
-  claim every each in @met { each.obstacle.is_true_of(each.transition) }
+// several times, and giving up is slow. With `is_last_resort`, a leash is tried before giving up.
+pub type DeadEnds { is_last_resort: Bool, met: List<DeadEnd> = [] }
+  claim every each in @met { each.transition.is_tried_by(each.best) }
 
-type DeadEnd { transition: Transition, obstacle: Obstacle, work: Int }
+type DeadEnd { transition: Transition, is_last_resort: Bool, best: Attempt }
 
-pub fn DeadEnds.new() -> DeadEnds { DeadEnds {} }
+pub fn DeadEnds.new(is_last_resort: Bool) -> DeadEnds { DeadEnds { is_last_resort } }
+
+// Returns whether any dead end is yet to be tried on a leash.
+pub fn DeadEnds.turn_to_last_resort(edit self) -> Bool {
+  @is_last_resort = true
+  @met.any(each => not each.is_last_resort)
+}
+
+fn DeadEnds.recall(self, transition: Transition, is_last_resort: Bool) -> Attempt? {
+  claim if result is some(best) { transition.is_tried_by(best) }
+
+  known = try @met.first_where(
+    each => each.is_last_resort == is_last_resort and each.transition == transition
+  )
+  known.best
+}
 
 // Returns a frame for each count, beginning with `from`. It adds the search's work to `work`, and
 // that's the same for a dead end that's remembered.
@@ -130,19 +145,22 @@ pub fn Transition.solve(self, edit dead_ends: DeadEnds, edit work: Int) -> List<
   claim if succeeds { @is_solved_by(result) }
   claim if fails obstacle { obstacle.is_true_of(self) }
 
-  if dead_ends.met.first_where(each => each.transition == self) is some(known) {
-    work += known.work
-    fail known.obstacle
+  is_last_resort = dead_ends.is_last_resort
+  best = dead_ends.recall(self, is_last_resort) else {
+    var latest = dead_ends.recall(self, false) else @search(@first_choices())
+    if latest.faults.is_empty() or is_last_resort {
+      latest = detours.shorten(@limits, @from, @counts, latest)
+    }
+
+    if not latest.faults.is_empty() {
+      dead_ends.met.push(DeadEnd { transition: self, is_last_resort, best: latest })
+    }
+
+    latest
   }
 
-  best = detours.shorten(@limits, @from, @counts, @search(@first_choices()))
   work += best.work
-  if not best.faults.is_empty() {
-    obstacle = Obstacle.unsolved(best.faults)
-    dead_ends.met.push(DeadEnd { transition: self, obstacle, work: best.work })
-    fail obstacle
-  }
-
+  if not best.faults.is_empty() { fail Obstacle.unsolved(best.faults) }
   proof plan.safe_arrival_fills(@limits, best.frames[@counts - 1], best.frames[@counts], @spots)
   proof pigeonhole(best.frames[@counts], place => place, @spots)
   best.frames
