@@ -43,8 +43,8 @@
 - A sheet's `step` is rounded down. Its `x` and `y` are exact.
 - A dancer who's already on a spot may be asked to step aside, or to take another.
 - Starting places that are too close count as trouble in transition 1.
-- One wrong count in a long show's last formation is refused in at most twice the time that the
-  corrected show takes to plan.
+- If a wrong count puts a long show's last formation out of reach, the refusal takes at most twice
+  as long as planning the corrected show.
 - A thousand dancers get sheets or a refusal for a transition within a minute. The search is limited
   by its work, and never by a clock.
 - A shortage after the first transition is told from where the best try left the dancers. If that

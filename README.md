@@ -89,8 +89,10 @@ With `decimals` 0, 1 or 2, a refusal that shows a "needs" or a "too fast" ends w
     With decimals 0, nobody can move at this speed.
 
 The transition that's named is the first at which the show, cut off there, couldn't be planned. In a
-show of more than 1,000 spots in all, that's only asked from as far as the try at the whole show got.
-If its kept spots call for an earlier move that couldn't be made safe, the lines tell of that move.
+show of more than 1,000 spots in all, those that the try at the whole show got through are passed
+over. If the formation's kept spots call for an earlier move that couldn't be made safe, the lines
+tell of that move.
+
 Where the search gives up, **those who are named may not be the cause**. They're the dancers in
 trouble in its best try, and what has to change may be someone else's spot, or an earlier move.
 
@@ -103,7 +105,7 @@ Dancers get the spots in reach that make the squares of their distances add up t
 straight there. If that isn't safe, paths may bend half way, then at the quarters, and so on down to
 every count, while those who come too close are pushed apart. If that fails, the dancers in trouble
 try other spots. A thousand dancers take a few seconds for each transition. The work on one is
-limited, so a crowd that jams is refused in about 20 seconds, even if more pushing would have freed it.
+limited, so a crowd that jams is refused in about 20 seconds, even if more pushing might free it.
 
 Pushing can send dancers far away when they have counts to spare. So if a detour adds more than twice
 the least distance to anyone's walk, or no safe paths were found, the move is tried again with
@@ -134,7 +136,7 @@ to find a way in reach if there is one. With more dancers or groups, they trade 
 routes, and **it gives up after 1,000 rounds of trading, or sooner in a large show**: about 2,500
 trades for 100 dancers, and 4 for 1,000. If dancers then can't get past each other, it shares the
 spots out again up to 150 times, or until it has tested 60 million steps. With kept spots, a thousand
-dancers take several times as long, and up to a minute to be refused after two transitions.
+dancers take several times as long, and about a minute to be refused after two transitions.
 
 "No safe plan **exists**" means that places are too close together, or that spots are out of reach
 whoever took which before. With kept spots, that's said if they'd be out of reach even were none
@@ -142,8 +144,8 @@ kept, or even if each dancer had their pick of the earlier spots that they may t
 **was found**" means that the search gave up, and there may be a plan all the same. It misses most
 when dancers stand at exactly the least distance against the stage's edge, which is where a file
 with no `stage` line puts them. So try a larger stage or slightly wider spacing first. More counts
-or more speed usually help too, though a large tangle that's planned in a few counts can be refused in
-many.
+or more speed usually help too, though a large tangle that's planned in a few counts can be refused
+in many.
 
 ## What's proved, and what's tested
 
