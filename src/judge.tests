@@ -1,6 +1,6 @@
 // Judges a show by what's printed for it, as a dancer would have to. Lengths are whole thousandths,
 // so every answer is exact, and nothing here calls the program's own code.
-import ./helpers { show_text }
+import ./helpers { letter, show_text }
 
 pub type Place = (Int, Int)
 
@@ -41,8 +41,6 @@ fn Asked.printed(self, length: Int) -> Text {
 fn places_text(places: [Place]) -> Text {
   places.map(((x, y)) => "{written(x)} {written(y)}").join(", ")
 }
-
-pub fn letter(dancer: Int) -> Text { "{Char(u8('A' + dancer))}" }
 
 pub fn Asked.file(self) -> Text {
   (low, high) = (written(@low), written(@high))

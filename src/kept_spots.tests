@@ -1,12 +1,11 @@
 // Random shows with kept spots, against a model that tries every way to share the spots out.
 import random
-import ./judge { Asked, Place, letter, squared_gap }
+import ./helpers { letter, numbers }
+import ./judge { Asked, Place, squared_gap }
 import ./planner
 import ./report
 import ./sheets
 import ./show_file
-
-fn numbers(size: Size) -> List<Int> { List.filled_by(size, number => number) }
 
 // The floor is small, so that who stands where often decides what's in reach.
 fn random_show(seed: u64, distance: Int, is_solo: Bool) -> Asked {

@@ -1,8 +1,8 @@
 // These tests run the real main on a simulated machine.
 import random
 import server/scenarios { CommandResult, run_command, start_command }
-import ./helpers { show_text }
-import ./judge { Asked, Place, letter }
+import ./helpers { letter, show_text }
+import ./judge { Asked, Place }
 import ./refusal_judge { expect_true_refusal }
 
 fn solo() -> Text { show_text("speed 1, distance 1", "0 0", [(2, "1 0")]) }

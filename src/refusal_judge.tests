@@ -1,6 +1,7 @@
 // Judges a refusal of any kind, in any transition, by its words. It calls none of the program's own
 // code. shortages.tests looks harder at spots that are out of reach.
-import ./judge { Asked, Place, letter, squared_gap, written }
+import ./helpers { letter, numbers }
+import ./judge { Asked, Place, squared_gap, written }
 
 // One transition. `from` is in the dancers' order only for the first, and `start` is its count 0.
 type Move { asked: Asked, from: List<Place>, spots: List<Place>, counts: Int, start: Int }
@@ -20,12 +21,10 @@ fn short(length: Int) -> Text { written(length).without_trailing_zeros() }
 
 fn point(place: Place) -> Text { "({short(place.0)}, {short(place.1)})" }
 
-fn Move.numbers(self) -> List<Int> { List.filled_by(@spots.size, number => number) }
-
 fn Move.spot(self, spot: Int) -> Text { "spot {spot + 1} {point(@spots[spot])}" }
 
 fn Move.crowded(self, places: [Place]) -> List<(Int, Int)> {
-  pairs = @numbers().flat_map(a => @numbers()[a + 1..].map(b => (a, b)))
+  pairs = numbers(@spots.size).flat_map(a => numbers(@spots.size)[a + 1..].map(b => (a, b)))
   pairs.filter(((a, b)) => squared_gap(places[a], places[b]) < @asked.distance.pow(2))
 }
 
@@ -42,7 +41,7 @@ fn Move.counts_needed(self, from: Place, to: Place) -> Int {
 // Tries every way to give a spot to each dancer who has none yet.
 fn Move.is_in_reach(self, taken: [Int] = []) -> Bool {
   from = @from.get(taken.size) else return true
-  @numbers().any(spot => {
+  numbers(@spots.size).any(spot => {
     not taken.has(spot)
       and @counts_needed(from, @spots[spot]) <= @counts
       and @is_in_reach(taken + [spot])
@@ -55,7 +54,7 @@ fn Move.is_ruled_out(self) -> Bool {
 
 // Returns every way to speak of a dancer at the start of the transition.
 fn Move.placings(self) -> List<(Text, Place)> {
-  @numbers().flat_map(dancer => {
+  numbers(@spots.size).flat_map(dancer => {
     places = if @start == 0 { @from[dancer..=dancer] } else { @from[..] }
     places.map(place => ("{letter(dancer)} from {point(place)}", place))
   })
@@ -82,7 +81,7 @@ fn Move.expect_crowded_spots(self, details: [Text], total: Int) {
 }
 
 fn Move.expect_misses(self, details: [Text]) {
-  misses = @placings().flat_map(((who, from)) => @numbers().filter_map(spot => {
+  misses = @placings().flat_map(((who, from)) => numbers(@spots.size).filter_map(spot => {
     needed = @counts_needed(from, @spots[spot])
     if needed <= @counts { return none }
     "The nearest miss is {who}, who needs {needed} counts to reach {@spot(spot)}."
@@ -152,7 +151,7 @@ pub fn expect_true_refusal(asked: Asked, stderr: Str) {
     .replace(" and ", ", ")
     .split_text(", ")
     .map(name => "{name}")
-  mentioned = move.numbers().map(letter).filter(name => {
+  mentioned = numbers(move.spots.size).map(letter).filter(name => {
     details.any(line => line.contains("{name} from (") or line.contains("{name} on spot"))
   })
 

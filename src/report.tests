@@ -246,8 +246,8 @@ test "a far spot doesn't get a group named that has a way to its own" {
     (2, "7 1, 0 0, 4 1, 5 0, 35 0, 37 0"),
     (2, "1 0 for G, 6 0 for G, 3 0, 7 0, 35 0, 37 10"),
   ]
-  limits = "group G, member A, member B, stage -50 -50 to 50 50"
-  expect message("4 1, 4 0, 6 0, 1 1, 35 0, 37 0", formations, limits).lines()[1]
+  other_lines = "group G, member A, member B, stage -50 -50 to 50 50"
+  expect message("4 1, 4 0, 6 0, 1 1, 35 0, 37 0", formations, other_lines).lines()[1]
     == "Dancers in trouble: F"
 }
 

@@ -1,14 +1,11 @@
 // Random transitions with spots out of reach, judged by the words of the refusal alone. Nothing
 // here shares the program's idea of reach, or of a shortage.
 import random
-import ./helpers { message }
-
-type Place = (Int, Int)
+import ./helpers { letter, message, numbers }
+import ./judge { Place }
 
 // The speed is 1.
 type Move { starts: List<Place>, spots: List<Place>, counts: Int }
-
-fn numbers(size: Size) -> List<Int> { List.filled_by(size, number => number) }
 
 // Draws a move that some dancer can't make, on a floor that's narrow enough for many ties.
 fn random_move(edit rng: random.Rng, dancers: Size, counts: Int) -> Move {
@@ -26,8 +23,6 @@ fn random_move(edit rng: random.Rng, dancers: Size, counts: Int) -> Move {
 
 fn places_text(places: [Place]) -> Text { places.map(((x, y)) => "{x} {y}").join(", ") }
 
-fn letter(dancer: Int) -> Text { "{Char(u8('A' + dancer))}" }
-
 fn in_words(items: [Text]) -> Text {
   if items.size <= 2 { items.join(" and ") } else { "{items[0]}, {in_words(items[1..])}" }
 }
@@ -37,7 +32,7 @@ fn counts_in_words(counts: Int) -> Text {
 }
 
 fn Move.squared_gap(self, dancer: Int, spot: Int) -> Int {
-  (@starts[dancer].0 - @spots[spot].0).pow(2) + (@starts[dancer].1 - @spots[spot].1).pow(2)
+  judge.squared_gap(@starts[dancer], @spots[spot])
 }
 
 fn Move.counts_needed(self, dancer: Int, spot: Int) -> Int {

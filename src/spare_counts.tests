@@ -1,6 +1,7 @@
 // Moves with counts to spare, judged by how far the dancers walk. test/walks.py tries every count.
 import random
-import ./judge { Asked, Place, letter, squared_gap }
+import ./helpers { letter }
+import ./judge { Asked, Place, squared_gap }
 import ./planner
 import ./sheets
 import ./show_file
