@@ -125,6 +125,21 @@ test "kept spots that clash, or are for an unknown name, exit with 2" with scena
   })
 }
 
+test "a spot that's a thousandth off the stage exits with 2" with scenarios {
+  input = """
+    speed 1
+    distance 1
+    stage 4 3 to 0 0
+    dancer Ann at 0 0
+    formation Corner in 8 counts
+    spot 4 3.001
+    """
+
+  with_tool(() => {
+    expect run_command("-", input: input) == mistake("line 6: (4, 3.001) is off the stage")
+  })
+}
+
 test "too many decimal places exit with 2" with scenarios {
   four = show_text("speed 1, distance 1, decimals 4", "0 0", [(3, "1 0")])
   late = show_text("speed 1, distance 1", "0 0", [(3, "1.25 0")]) + "decimals 1"

@@ -3,7 +3,7 @@ import server/scenarios
 import ./helpers { show_text }
 import ./main { expect_sheets }
 
-// Who takes which spot
+// Straight walks
 
 test "a soloist gets her spot, though another dancer is nearer" with scenarios {
   input = """
@@ -30,6 +30,117 @@ test "a soloist gets her spot, though another dancer is nearer" with scenarios {
     """
 
   expect_sheets(input, stdout)
+}
+
+test "a file from Windows, with a walk at exactly the top speed and the least distance"
+    with scenarios {
+  lines = """
+    # At the top speed, and just the least distance apart.
+    speed 1  # meters
+    distance 1
+    dancer Ann at 0 0
+    dancer Mary Jo at 0.6 0.8
+    formation Slant in 2 counts
+    spot 1.8 2.4
+    spot 1.2 1.6
+
+    """
+
+  stdout = """
+    Ann
+    count      x      y   step
+        0  0.000  0.000         start
+        1  0.600  0.800  1.000
+        2  1.200  1.600  1.000  Slant, spot 2
+
+    Mary Jo
+    count      x      y   step
+        0  0.600  0.800         start
+        1  1.200  1.600  1.000
+        2  1.800  2.400  1.000  Slant, spot 1
+
+    """
+
+  expect_sheets("\u{feff}" + lines.replace("\n", "\r\n"), stdout)
+}
+
+// Bent paths
+
+fn swap(decimals: Int, counts: Int) -> Text {
+  """
+    speed 0.75
+    distance 1
+    decimals {decimals}
+    stage -50 -50 to 50 50
+    dancer Ann at 0 0
+    dancer Bo at 1 0
+    formation Swap in {counts} counts
+    spot 0 0 for Bo
+    spot 1 0 for Ann
+    """
+}
+
+test "neighbors who trade places step around each other, and then hold" with scenarios {
+  stdout = """
+    Ann
+    count     x    y  step
+        0   0.0  0.0        start
+        1  -0.1  0.7   0.7
+        2   0.5  1.0   0.6
+        3   0.9  0.6   0.5
+        4   1.0  0.0   0.6
+        5   1.0  0.0  hold
+        6   1.0  0.0  hold
+        7   1.0  0.0  hold
+        8   1.0  0.0  hold  Swap, spot 2
+
+    Bo
+    count     x     y  step
+        0   1.0   0.0        start
+        1   0.9  -0.7   0.7
+        2   0.2  -0.9   0.7
+        3  -0.1  -0.5   0.5
+        4   0.0   0.0   0.5
+        5   0.0   0.0  hold
+        6   0.0   0.0  hold
+        7   0.0   0.0  hold
+        8   0.0   0.0  hold  Swap, spot 1
+
+    """
+
+  expect_sheets(swap(1, 8), stdout)
+}
+
+// The rows of a dancer who holds on counts 5 to 38.
+fn holds(place: Str) -> Text {
+  List.filled_by(34, row => "{row + 5}".pad_start(5) + "   {place}  hold").join("\n")
+}
+
+test "with many counts to spare, they still take just four" with scenarios {
+  stdout = """
+    Ann
+    count      x     y  step
+        0   0.00  0.00        start
+        1  -0.02  0.74  0.74
+        2   0.69  0.97  0.74
+        3   0.99  0.51  0.54
+        4   1.00  0.00  0.51
+    {holds("1.00  0.00")}
+       39   1.00  0.00  hold  Swap, spot 2
+
+    Bo
+    count      x      y  step
+        0   1.00   0.00        start
+        1   0.98  -0.74  0.74
+        2   0.27  -0.96  0.74
+        3  -0.01  -0.51  0.53
+        4   0.00   0.00  0.51
+    {holds("0.00   0.00")}
+       39   0.00   0.00  hold  Swap, spot 1
+
+    """
+
+  expect_sheets(swap(2, 39), stdout)
 }
 
 // Decimal places
