@@ -97,6 +97,10 @@ test "lines that don't make a show are refused" {
   expect mistake_with("-1 0", "-6 0") == "6: (-6, 0) is off the stage"
 }
 
+test "formations may have the same name" {
+  expect mistake("{duet}\nformation Lean in in 1 count\nspot 0 2\nspot 0 4") == "no mistake"
+}
+
 test "a group may come before its dancers, and a dancer may be in several" {
   expect mistake("group Reds\nmember ANN\n{duet}\nmember mary jo\ngroup Tall\nmember Ann")
     == "no mistake"

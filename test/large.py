@@ -1,11 +1,11 @@
 #!/usr/bin/env python3
 # Runs large shows through the built program, $PROGRAM, and checks their sheets in exact arithmetic,
 # or the names in their refusals. Lengths here are in thousandths.
-import os
-import subprocess
 from collections import defaultdict
 from fractions import Fraction
 from itertools import product
+
+from program import planned_paths, run, show_text
 
 DISTANCE = 1000
 
@@ -38,41 +38,33 @@ def check_count(before, after, speed):
         seen[column, row].append((start, end))
 
 
+def in_units(places):
+    return [(x / 1000, y / 1000) for x, y in places]
+
+
 # `kept` has the dancer for each place that's kept in the last formation.
-def show_text(speed, starts, formations, kept):
-    lines = [f"speed {speed / 1000}", f"distance {DISTANCE / 1000}", "stage -50 -50 to 50 50"]
-    lines += [f"dancer D{n} at {x / 1000} {y / 1000}" for n, (x, y) in enumerate(starts)]
-    for counts, spots in formations:
-        lines.append(f"formation Block in {counts} counts")
-        lines += [f"spot {x / 1000} {y / 1000}" for x, y in spots]
-    for place, dancer in kept.items():
-        lines[spots.index(place) - len(spots)] += f" for D{dancer}"
-    return "\n".join(lines)
+def file_of(speed, starts, formations, kept, decimals=3):
+    limits = f"speed {speed / 1000}, distance {DISTANCE / 1000}, stage -50 -50 to 50 50"
+    if decimals != 3:
+        limits += f", decimals {decimals}"
+    last, (_, last_spots) = len(formations) - 1, formations[-1]
+    return show_text(
+        limits,
+        in_units(starts),
+        [(counts, in_units(spots)) for counts, spots in formations],
+        {(last, last_spots.index(place)): dancer for place, dancer in kept.items()},
+    )
 
 
 def check_refusal(speed, starts, formations, in_trouble, kept={}):
-    text = show_text(speed, starts, formations, kept)
-    run = subprocess.run([os.environ["PROGRAM"], "-"], input=text, text=True, capture_output=True)
-    assert (run.returncode, run.stdout) == (1, "")
+    result, _ = run(file_of(speed, starts, formations, kept))
+    assert (result.returncode, result.stdout) == (1, "")
     *others, last = [f"D{n}" for n in in_trouble]
-    assert run.stderr.splitlines()[1] == f"Dancers in trouble: {', '.join(others)} and {last}"
-
-
-def read_length(cell, decimals):
-    assert len(cell.partition(".")[2]) == decimals, cell
-    return int(cell.replace(".", "")) * 10 ** (3 - decimals)
+    assert result.stderr.splitlines()[1] == f"Dancers in trouble: {', '.join(others)} and {last}"
 
 
 def check_show(speed, starts, formations, kept={}, decimals=3):
-    text = show_text(speed, starts, formations, kept)
-    if decimals != 3:
-        text += f"\ndecimals {decimals}"
-    sheets = subprocess.check_output([os.environ["PROGRAM"], "-"], input=text, text=True)
-
-    paths = [
-        [tuple(read_length(cell, decimals) for cell in row.split()[1:3]) for row in rows[2:]]
-        for rows in map(str.splitlines, sheets.split("\n\n"))
-    ]
+    paths = planned_paths(file_of(speed, starts, formations, kept, decimals), decimals)
     frames = list(zip(*paths, strict=True))
     assert list(frames[0]) == starts
     arrival = 0

@@ -2,20 +2,20 @@
 # Times the refusal of a long show with one wrong count.
 import random
 
-from timed import run
+from program import run, show_text
 
 
 # A band that shuffles back and forth, while a soloist goes from corner to corner. `counts` has those
 # of the formations that don't take 32.
 def band(size, formations, counts={}):
-    lines = ["speed 0.75", "distance 0.8", "stage -9 -9 to 60 60"]
-    lines += [f"dancer D{n} at {n % 20 * 2} {n // 20 * 2}" for n in range(size)]
+    starts = [(n % 20 * 2, n // 20 * 2) for n in range(size)]
+    moves, kept = [], {}
     for f in range(1, formations + 1):
-        lines.append(f"formation F{f} in {counts.get(f, 32)} counts")
-        for n in range(size):
-            kept = " for D0" if (f % 6, n) in [(3, size - 1), (0, 0)] else ""
-            lines.append(f"spot {n % 20 * 2 + f % 2} {n // 20 * 2 + f % 2}{kept}")
-    return "\n".join(lines)
+        moves.append((counts.get(f, 32), [(x + f % 2, y + f % 2) for x, y in starts]))
+        if f % 3 == 0:
+            corner = size - 1 if f % 2 else 0
+            kept[f - 1, corner] = 0
+    return show_text("speed 0.75, distance 0.8, stage -9 -9 to 60 60", starts, moves, kept)
 
 
 def time_to_plan(text):

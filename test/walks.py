@@ -2,21 +2,14 @@
 # Has the built program, $PROGRAM, turn three blocks half way round in every count up to 128, and
 # checks how far the dancers walk.
 import math
-import os
-import subprocess
+
+from program import own_spots, planned_paths, show_text
 
 
 def longest_walk(places, distance, decimals, counts):
-    lines = ["speed 0.75", f"distance {distance}", f"decimals {decimals}", "stage -50 -50 to 50 50"]
-    lines += [f"dancer D{n} at {x} {y}" for n, (x, y) in enumerate(places)]
-    lines.append(f"formation Turn in {counts} counts")
-    lines += [f"spot {x} {y} for D{n}" for n, (x, y) in enumerate(reversed(places))]
-    sheets = subprocess.check_output([os.environ["PROGRAM"], "-"], input="\n".join(lines), text=True)
-    paths = [
-        [[float(cell) for cell in row.split()[1:3]] for row in sheet.splitlines()[2:]]
-        for sheet in sheets.split("\n\n")
-    ]
-    return max(sum(map(math.dist, path, path[1:])) for path in paths)
+    limits = f"speed 0.75, distance {distance}, decimals {decimals}, stage -50 -50 to 50 50"
+    text = show_text(limits, places, [(counts, places[::-1])], own_spots(len(places)))
+    return max(sum(map(math.dist, path, path[1:])) for path in planned_paths(text, decimals)) / 1000
 
 
 def check(columns, rows, spacing, distance, fewest_counts, limit):
