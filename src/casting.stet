@@ -31,11 +31,11 @@ pub fn Casting.new(show: Show, count: Int) -> Casting {
   places: List<List<Point>> = [show.dancers.map(dancer => dancer.start)]
     + show.formations[..count].map(formation => formation.spots)
   extent = Stage.around(places.flat_map(frame => frame))
-  longest = squared_distance(extent.low, extent.high)
-  unit = longest / max_walk_cost + 1
+  squared_span = squared_distance(extent.low, extent.high)
+  unit = squared_span / max_walk_cost + 1
 
   // One walk that's out of reach costs more than all the walking in the show.
-  too_far = (longest / unit + 1) * size * count
+  too_far = (squared_span / unit + 1) * size * count
   moves = List.filled_by(count, index => {
     formation = show.formations[index]
     is_in_reach = places[index].map(
@@ -45,8 +45,8 @@ pub fn Casting.new(show: Show, count: Int) -> Casting {
     // A refusal tells of the last transition, so that's the best one to fall short in.
     fine = if index == count - 1 { too_far } else { 4 * too_far }
     costs = List.filled_by(size, place => List.filled_by(size, spot => {
-      walk = squared_distance(places[index][place], formation.spots[spot]) / unit
-      if is_in_reach[place][spot] { walk } else { walk + fine }
+      cost = squared_distance(places[index][place], formation.spots[spot]) / unit
+      if is_in_reach[place][spot] { cost } else { cost + fine }
     }))
 
     Move { permits: Permits(show.keepers[index]), is_in_reach, costs }

@@ -18,7 +18,7 @@ const max_work = 10_000_000
 
 // Tries longer and longer leashes, for as long as one could do better than `loose`. The shortest is
 // the least distance, so safe paths that add no more than twice that are left as they are.
-pub fn shorten(limits: Limits, from: Frame, counts: Counts, take loose: Attempt) -> Attempt {
+pub fn try_leashes(limits: Limits, from: Frame, counts: Counts, take loose: Attempt) -> Attempt {
   proved require loose.is_honest(limits, from, counts)
   proved require is_on_stage(limits, from), is_on_stage(limits, loose.frames[counts])
   claim result.is_honest(limits, from, counts) and result.frames[counts] == loose.frames[counts]
@@ -27,9 +27,9 @@ pub fn shorten(limits: Limits, from: Frame, counts: Counts, take loose: Attempt)
   claim result.faults.is_empty() or result.faults == loose.faults
 
   to = loose.frames[counts]
-  even = walks(paths.even_walks(limits.decimals, from, to, counts))
+  even = walk_lengths(paths.even_walks(limits.decimals, from, to, counts))
   to_beat = longest_detour(loose.frames, even)
-  longest = walks([from, to]).max() else 0
+  longest = walk_lengths([from, to]).max() else 0
 
   unit = grid.spacing(limits.decimals)
   var length = limits.distance.round_up(unit), work = 0
@@ -61,12 +61,12 @@ pub fn shorten(limits: Limits, from: Frame, counts: Counts, take loose: Attempt)
 // Returns the most that anyone's walk is longer than their even one.
 fn longest_detour(frames: [Frame], even: [Int]) -> Int {
   var longest = 0
-  for dancer, walk in walks(frames) { longest = max(longest, walk - even[dancer]) }
+  for dancer, walk in walk_lengths(frames) { longest = max(longest, walk - even[dancer]) }
   longest
 }
 
 // Returns how far each dancer walks.
-fn walks(frames: [Frame]) -> List<Int> {
+fn walk_lengths(frames: [Frame]) -> List<Int> {
   var totals = List.filled(frames[0].size, 0)
   for count in 1..frames.size {
     for dancer, place in frames[count] {

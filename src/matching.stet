@@ -7,9 +7,9 @@ part proofs/matching
 
 // Why there's no pairing: these rows may only take these columns, which are one too few. Both lists
 // are sorted.
-pub data Shortage { rows: List<Int>, columns: List<Int> }
+pub data Bottleneck { rows: List<Int>, columns: List<Int> }
 
-pub spec fn Shortage.is_real(self, size: Size, cost: fn(Int, Int) -> Int?) -> Bool {
+pub spec fn Bottleneck.is_real(self, size: Size, cost: fn(Int, Int) -> Int?) -> Bool {
   @rows.size == @columns.size + 1
     and @rows.all_distinct(row => row)
     and @columns.all_distinct(column => column)
@@ -42,8 +42,8 @@ pub fn cheapest(size: Size, cost: fn(Int, Int) -> Int?) -> List<Int> {
       and every row, column in result { 0 <= column < size and cost(row, column) is not none }
   }
 
-  claim if fails shortage {
-    shortage.is_real(size, cost) and every row in shortage.rows { 0 <= row < size }
+  claim if fails bottleneck {
+    bottleneck.is_real(size, cost) and every row in bottleneck.rows { 0 <= row < size }
   }
 
   var pairing = Pairing(size)
@@ -69,37 +69,37 @@ pub fn cheapest(size: Size, cost: fn(Int, Int) -> Int?) -> List<Int> {
   columns
 }
 
-// Whether `owners` gives a column to each of the rows that's in no shortage.
+// Whether `owners` gives a column to each of the rows that's in no bottleneck.
 pub spec fn places_the_rest(
   owners: [Int?],
   size: Size,
   rows: [Int],
-  found: [Shortage],
+  found: [Bottleneck],
   cost: fn(Int, Int) -> Int?,
 ) -> Bool {
   are_allowed(owners, size, cost) and every row in rows {
-    owners.has(row) or any shortage in found { shortage.rows.has(row) }
+    owners.has(row) or any bottleneck in found { bottleneck.rows.has(row) }
   }
 }
 
-// Pairs as many of `rows` as it can, in order. Returns a shortage for each row that's left over,
-// made of it and the earlier rows that could make room for it. Shortages may share those.
-pub fn shortages(size: Size, rows: [Int], cost: fn(Int, Int) -> Int?) -> List<Shortage> {
+// Pairs as many of `rows` as it can, in order. Returns a bottleneck for each row that's left over,
+// made of it and the earlier rows that could make room for it. Bottlenecks may share those.
+pub fn bottlenecks(size: Size, rows: [Int], cost: fn(Int, Int) -> Int?) -> List<Bottleneck> {
   proved require rows.all_distinct(row => row)
-  claim every shortage in result {
-    shortage.is_real(size, cost) and every row in shortage.rows { rows.has(row) }
+  claim every bottleneck in result {
+    bottleneck.is_real(size, cost) and every row in bottleneck.rows { rows.has(row) }
   }
 
   claim any owners: List<Int?> { places_the_rest(owners, size, rows, result, cost) }
 
-  var pairing = Pairing(size), found = List<Shortage>()
+  var pairing = Pairing(size), found = List<Bottleneck>()
   for index, row in rows {
     invariant places_the_rest(pairing.owners, size, rows[..index], found, cost)
     invariant every owner in pairing.owners {
       if owner is some(added) { rows[..index].has(added) }
     }
 
-    pairing.add_row(row, cost) catch shortage { found.push(shortage) }
+    pairing.add_row(row, cost) catch bottleneck { found.push(bottleneck) }
   }
 
   found
@@ -128,11 +128,11 @@ fn Pairing.add_row(edit self, new_row: Int, cost: fn(Int, Int) -> Int?) {
       and adds(old @owners, new_row, @owners)
   }
 
-  claim if fails shortage {
+  claim if fails bottleneck {
     @owners == old @owners
-      and shortage.is_real(@owners.size, cost)
-      and shortage.rows.has(new_row)
-      and every row in shortage.rows { row == new_row or @owners.has(row) }
+      and bottleneck.is_real(@owners.size, cost)
+      and bottleneck.rows.has(new_row)
+      and every row in bottleneck.rows { row == new_row or @owners.has(row) }
   }
 
   size = @owners.size
@@ -163,8 +163,8 @@ fn Pairing.add_row(edit self, new_row: Int, cost: fn(Int, Int) -> Int?) {
       prove every i in 0..settled.size { @owners[settled[i]] == rows[i] }
       prove settled.all_distinct(each => each)
       prove rows.all_distinct(each => each)
-      prove Shortage { rows, columns: settled }.is_real(size, cost)
-      fail Shortage { rows: rows.sorted(), columns: settled.sorted() }
+      prove Bottleneck { rows, columns: settled }.is_real(size, cost)
+      fail Bottleneck { rows: rows.sorted(), columns: settled.sorted() }
     }
 
     spec ranks = ranks.with_item_at(column, settled.size)

@@ -26,11 +26,11 @@ fn random_costs(seed: u64) -> List<List<Int?>> {
 test "finds the cheapest pairing, or a true reason why there's none" (seed: u64) {
   costs = random_costs(seed)
   size = costs.size
-  columns = cheapest(size, (row, column) => costs[row][column]) catch shortage {
+  columns = cheapest(size, (row, column) => costs[row][column]) catch bottleneck {
     expect least_total(costs, 0, []) is none
-    expect Set.of(shortage.rows).size == shortage.columns.size + 1
-    for row in shortage.rows {
-      for column, cost in costs[row] { expect cost is none or shortage.columns.has(column) }
+    expect Set.of(bottleneck.rows).size == bottleneck.columns.size + 1
+    for row in bottleneck.rows {
+      for column, cost in costs[row] { expect cost is none or bottleneck.columns.has(column) }
     }
 
     return
@@ -42,7 +42,7 @@ test "finds the cheapest pairing, or a true reason why there's none" (seed: u64)
   expect least_total(costs, 0, []) == total
 }
 
-test "finds a true shortage for each row that the rows before it leave no room for" (seed: u64) {
+test "finds a true bottleneck for each row that the rows before it leave no room for" (seed: u64) {
   costs = random_costs(seed)
   rows = List.filled_by(costs.size, row => row).filter(row => row != 2)
   var paired = List<List<Int?>>(), left_over = List<Int>()
@@ -51,13 +51,13 @@ test "finds a true shortage for each row that the rows before it leave no room f
     if has_room { paired.push(costs[row]) } else { left_over.push(row) }
   }
 
-  found = shortages(costs.size, rows, (row, column) => costs[row][column])
-  expect found.filter_map(shortage => shortage.rows.last()) == left_over
-  for shortage in found {
-    expect Set.of(shortage.rows).size == shortage.columns.size + 1
-    for row in shortage.rows {
+  found = bottlenecks(costs.size, rows, (row, column) => costs[row][column])
+  expect found.filter_map(bottleneck => bottleneck.rows.last()) == left_over
+  for bottleneck in found {
+    expect Set.of(bottleneck.rows).size == bottleneck.columns.size + 1
+    for row in bottleneck.rows {
       expect rows.has(row)
-      for column, cost in costs[row] { expect cost is none or shortage.columns.has(column) }
+      for column, cost in costs[row] { expect cost is none or bottleneck.columns.has(column) }
     }
   }
 }

@@ -50,7 +50,7 @@ pub fn mend(
   claim if is_on_grid(limits.decimals, old after) { is_on_grid(limits.decimals, after) }
 
   match breach {
-    :too_fast(dancer) => shorten(limits, leg, edit before[dancer], edit after[dancer], edit rng)
+    :too_fast(dancer) => slow_down(limits, leg, edit before[dancer], edit after[dancer], edit rng)
     :too_close(a, b) => separate(limits, leg, a, b, edit before, edit after, edit rng)
   }
 }
@@ -69,7 +69,7 @@ pub fn rein_in(limits: Limits, homes: [Point], leash: Int, edit frame: [Point]) 
   }
 }
 
-fn shorten(limits: Limits, leg: Leg, edit from: Point, edit to: Point, edit rng: random.Rng) {
+fn slow_down(limits: Limits, leg: Leg, edit from: Point, edit to: Point, edit rng: random.Rng) {
   if limits.can_reach(from, to, leg.counts) { return }
   step = Vector.between(from, to)
   forward = step.direction() else panic("a step that's too long has a direction")

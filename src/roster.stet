@@ -115,7 +115,7 @@ pub fn Roster.keepers(self, formation: Mention, names: [Mention?]) -> List<Keepe
   }
 
   kept = List.filled_by(keepers.size, spot => spot).filter(spot => keepers[spot] is not none)
-  clashes = matching.shortages(keepers.size, kept, (spot, dancer) => {
+  clashes = matching.bottlenecks(keepers.size, kept, (spot, dancer) => {
     keeper = try (try keepers.get(spot))
     if not keeper.includes(dancer) { return none }
 

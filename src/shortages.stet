@@ -7,10 +7,10 @@ import ./geometry { square, squared_distance }
 import ./matching
 import ./transition { Transition }
 
-type Crowd = matching.Shortage    // Its rows are dancers, and its columns are spots.
-type Vacancy = matching.Shortage  // Its rows are spots, and its columns are dancers.
+type Crowd = matching.Bottleneck    // Its rows are dancers, and its columns are spots.
+type Vacancy = matching.Bottleneck  // Its rows are spots, and its columns are dancers.
 
-pub spec fn is_crowd(transition: Transition, crowd: matching.Shortage) -> Bool {
+pub spec fn is_crowd(transition: Transition, crowd: matching.Bottleneck) -> Bool {
   opaque
   size = transition.spots.size
   are_some_of(size, crowd.rows)
@@ -164,20 +164,21 @@ fn both_sides(transition: Transition) -> List<(Crowd, List<Vacancy>)> {
   everyone = all_but(transition, [])
   crowds = crowds_among(transition, everyone)
   vacancies =
-    matching.shortages(everyone.size, everyone, (spot, dancer) => transition.cost(dancer, spot))
+    matching.bottlenecks(everyone.size, everyone, (spot, dancer) => transition.cost(dancer, spot))
 
   prove every vacancy in vacancies { is_vacancy(transition, vacancy) }
 
   // There are as many of each. The nearest go together, so each wing's are compared with its own.
-  gaps = vacancies.map(vacancy => {
-    walks =
-      everyone.map(dancer => vacancy.rows.map(spot => gap(transition, Miss { dancer, spot })).min())
-    crowds.map(crowd => crowd.rows.filter_map(dancer => walks[dancer]).min())
+  squared_gaps = vacancies.map(vacancy => {
+    least = everyone.map(
+      dancer => vacancy.rows.map(spot => squared_gap(transition, Miss { dancer, spot })).min()
+    )
+    crowds.map(crowd => crowd.rows.filter_map(dancer => least[dancer]).min())
   })
 
   partners = matching.cheapest(
     crowds.size,
-    (vacancy, crowd) => try gaps.get(vacancy)?.get(crowd),
+    (vacancy, crowd) => try squared_gaps.get(vacancy)?.get(crowd),
   ) catch _ {
     panic("no pair is forbidden")
   }
@@ -212,7 +213,7 @@ fn crowds_among(transition: Transition, dancers: [Int]) -> List<Crowd> {
   }
 
   size = transition.spots.size
-  matching.shortages(size, dancers, (dancer, spot) => transition.cost(dancer, spot))
+  matching.bottlenecks(size, dancers, (dancer, spot) => transition.cost(dancer, spot))
 }
 
 fn of_crowd(transition: Transition, crowd: Crowd) -> Shortage {
@@ -245,11 +246,11 @@ fn nearest(transition: Transition, dancers: [Int], spots: [Int]) -> Miss {
   dancers
       .flat_map(dancer => spots.map(spot => Miss { dancer, spot }))
       .filter(miss => transition.permits.allow(miss.dancer, miss.spot))
-      .min_by(miss => gap(transition, miss))
+      .min_by(miss => squared_gap(transition, miss))
     else panic("kept spots don't clash, so a shortage is one of reach")
 }
 
-fn gap(transition: Transition, miss: Miss) -> Int {
+fn squared_gap(transition: Transition, miss: Miss) -> Int {
   claim result == squared_walk(transition, miss.dancer, miss.spot)
 
   squared_distance(transition.from[miss.dancer], transition.spots[miss.spot])

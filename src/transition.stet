@@ -149,7 +149,7 @@ pub fn Transition.solve(self, edit dead_ends: DeadEnds, edit work: Int) -> List<
   best = dead_ends.recall(self, is_last_resort) else {
     var latest = dead_ends.recall(self, false) else @search(@first_choices())
     if latest.faults.is_empty() or is_last_resort {
-      latest = detours.shorten(@limits, @from, @counts, latest)
+      latest = detours.try_leashes(@limits, @from, @counts, latest)
     }
 
     if not latest.faults.is_empty() {
@@ -189,7 +189,7 @@ pub fn Transition.crowding(self) -> Obstacle? {
   }
 
   if @crowded_pairs(@spots).is_empty() { return none }
-  choices = matching.cheapest(@spots.size, (dancer, spot) => @walk(dancer, spot)) catch _ {
+  choices = matching.cheapest(@spots.size, (dancer, spot) => @squared_walk(dancer, spot)) catch _ {
     panic("kept spots don't clash")
   }
 
@@ -287,7 +287,7 @@ pub fn Transition.cost(self, dancer: Int, spot: Int) -> Int? {
 }
 
 // The same, however far the spot is.
-fn Transition.walk(self, dancer: Int, spot: Int) -> Int? {
+fn Transition.squared_walk(self, dancer: Int, spot: Int) -> Int? {
   if not @permits.allow(dancer, spot) { return none }
   squared_distance(try @from.get(dancer), try @spots.get(spot))
 }

@@ -1,7 +1,7 @@
 // What follows from a transition's obstacles.
 part of transition
 
-proof fn crowd_leaves_one_out(transition: Transition, crowd: matching.Shortage, owners: [Int?]) {
+proof fn crowd_leaves_one_out(transition: Transition, crowd: matching.Bottleneck, owners: [Int?]) {
   require is_crowd(transition, crowd)
   claim not places_the_unnamed(owners, transition, [])
 
