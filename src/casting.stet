@@ -1,6 +1,7 @@
 // Chooses who takes which spot with several formations in view. It goes by reach and walking alone,
 // and only advises: each transition is still planned and checked by the show's own rules.
 import random
+import ./effort
 import ./geometry { Point, squared_distance }
 import ./matching
 import ./permits { Permits }
@@ -8,10 +9,6 @@ import ./show { Show, Stage }
 
 // On a large stage, squared distances are scaled down to this, so that their sums fit in an Int.
 const max_walk_cost = 10_000_000_000
-
-// Trading stops after this many rounds, or this much work, which takes a few seconds.
-const max_rounds = 1000
-const max_work = 400_000_000
 
 // This is square, with a row for each place before a transition, or for each dancer.
 type Costs = List<List<Int>>
@@ -21,7 +18,13 @@ type Costs = List<List<Int>>
 type Move { permits: Permits, is_in_reach: List<List<Bool>>, costs: Costs, spots: List<Int> = [] }
 
 // Everyone is cast for spots that they may take, but a walk between them may be out of reach.
-pub type Casting { size: Size, moves: List<Move>, too_far: Int, rng: random.Rng, work: Int = 0 }
+pub type Casting {
+  size: Size,
+  moves: List<Move>,
+  too_far: Int,
+  rng: random.Rng,
+  traded_cells: Int = 0,
+}
 
 // Casts the first `count` formations.
 pub fn Casting.new(show: Show, count: Int) -> Casting {
@@ -190,9 +193,9 @@ fn Casting.improve(edit self) {
   claim @moves.size == old @moves.size
 
   var best: List<Move>? = none, fewest = (0, 0)
-  for _ in 0..max_rounds {
+  for _ in 0..effort.max_trading_rounds {
     if @trade_all() { continue }
-    if @is_in_reach() or @work > max_work { break }
+    if @is_in_reach() or @traded_cells > effort.max_trading_cells { break }
 
     // The last move is the best one to fall short in.
     misses = (@misses_before(@moves.size - 1), @misses_before(@moves.size))
@@ -232,7 +235,7 @@ fn Casting.trade_all(edit self) -> Bool {
   var has_helped = false
   for first in 0..=end {
     for last in Set.of([first, @rng.between(first, end), end]) {
-      if @work <= max_work and @trade(first, last) { has_helped = true }
+      if @traded_cells <= effort.max_trading_cells and @trade(first, last) { has_helped = true }
     }
   }
 
@@ -242,7 +245,7 @@ fn Casting.trade_all(edit self) -> Bool {
 // Each dancer has a route through the formations from `first` to `last`. This shares those routes
 // out again at the least cost of joining and leaving them, and returns whether that's any less.
 fn Casting.trade(edit self, first: Int, last: Int) -> Bool {
-  @work += @size * @size * (@size / 8 + last - first + 1) + 100
+  @traded_cells += effort.cells_of_trade(@size, last - first + 1)
   costs = List.filled_by(@size, dancer => List.filled_by(@size, route => {
     joining = @moves[first].costs[@place(first, dancer)][@moves[first].spots[route]]
     next = @moves.get(last + 1) else return joining

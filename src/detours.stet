@@ -3,18 +3,13 @@
 // Pushing only moves paths outward, and all that stops it is the top speed. So with counts to spare
 // it can send dancers far away, and jam them there. Such a move is laid out again with everyone on
 // a leash, in just the counts that this calls for, and then they hold.
+import ./effort
 import ./faults
 import ./geometry
 import ./grid
 import ./paths { Attempt, Leash }
 import ./plan { Frame, is_on_stage }
 import ./show { Counts, Limits }
-
-// Each leash gets this much work for every step on the sheets, so a hopeless one is soon given up.
-const work_per_step = 300
-
-// All the leashes together get this much, which takes a few seconds.
-const max_work = 10_000_000
 
 // Tries longer and longer leashes, for as long as one could do better than `loose`. The shortest is
 // the least distance, so safe paths that add no more than twice that are left as they are.
@@ -36,13 +31,13 @@ pub fn try_leashes(limits: Limits, from: Frame, counts: Counts, take loose: Atte
 
   // It takes several steps to get around someone, however fast the dancers are.
   pace = min(limits.speed, length)
-  while work < max_work {
+  while work < effort.max_leash_work {
     // Going out to the end of the leash and back adds twice its length.
     fewer = min((longest + 2 * length).ceil_div(pace), counts)
     if to_beat <= 2 * length and (loose.faults.is_empty() or fewer == counts) { break }
 
     leash = Leash { homes: paths.even_walks(limits.decimals, from, to, fewer), length }
-    allowed = min(work_per_step * fewer * from.size, max_work - work)
+    allowed = min(effort.leash_work_per_step * fewer * from.size, effort.max_leash_work - work)
     tight = paths.lay_out(limits, from, to, fewer, allowed, leash)
     work += tight.work
     is_better = not loose.faults.is_empty() or longest_detour(tight.frames, even) < to_beat

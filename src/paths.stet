@@ -3,19 +3,13 @@
 // Paths begin as straight lines. If those aren't safe, each may bend half way, then at the
 // quarters, and so on down to every count, so dancers get no more bends than the search needs.
 import random
+import ./effort
 import ./faults { Fault, is_fault_of, leave_nobody_out }
 import ./geometry { Point }
 import ./grid { Decimals }
 import ./nudge { Leg }
 import ./plan { Frame, can_be_printed, is_on_grid, is_on_stage, obeys_limits }
 import ./show { Counts, Limits }
-
-// How many rounds of pushing to try, before allowing more bends.
-const max_rounds = 1000
-
-// Until paths may bend on every count, each try gets one part in this many of the work that's left.
-// A few bends are seldom enough for a crowd, so most is kept for the last try.
-const early_share = 8
 
 // A frame for each count from 0, and what's still wrong with them. `work` is how many times a
 // dancer's step was tested along the way. In a jam, mending takes longer, so the dancers in each
@@ -50,13 +44,13 @@ spec fn has_everyone(limits: Limits, dancers: Int, frame: [Point]) -> Bool {
   frame.size == dancers and is_on_stage(limits, frame) and is_on_grid(limits.decimals, frame)
 }
 
-// Pushing stops once the work is over `max_work`.
+// Pushing stops once the work is over `work_limit`.
 pub fn lay_out(
   limits: Limits,
   from: Frame,
   to: Frame,
   counts: Counts,
-  max_work: Int,
+  work_limit: Int,
   leash: Leash? = none,
 ) -> Attempt {
   proved require from.size == to.size, is_on_stage(limits, from), is_on_stage(limits, to)
@@ -77,9 +71,9 @@ pub fn lay_out(
 
     bends = halve_legs(bends, frames)
     limit = if bends.size == frames.size {
-      max_work
+      work_limit
     } else {
-      work + (max_work - work) / early_share
+      work + (work_limit - work) / effort.early_share
     }
 
     settle(limits, edit bends, leash, limit, edit work)
@@ -132,7 +126,7 @@ spec fn are_nudged(limits: Limits, was: [Bend], now: [Bend]) -> Bool {
 
 // Mends breaches until there are none, or the rounds or the work run out. Mending one may cause
 // others.
-fn settle(limits: Limits, edit bends: [Bend], leash: Leash?, max_work: Int, edit work: Int) {
+fn settle(limits: Limits, edit bends: [Bend], leash: Leash?, work_limit: Int, edit work: Int) {
   proved require bends.size >= 2
   claim are_nudged(limits, old bends, bends)
 
@@ -142,8 +136,8 @@ fn settle(limits: Limits, edit bends: [Bend], leash: Leash?, max_work: Int, edit
 
   // The seed is fixed, so that a file always gives the same sheets.
   var rng = random.new(1)
-  for _ in 0..max_rounds {
-    if not is_due.has(true) or work > max_work { return }
+  for _ in 0..effort.max_pushing_rounds {
+    if not is_due.has(true) or work > work_limit { return }
     for end in 1..=last {
       if not is_due[end] { continue }
       counts = bends[end].count - bends[end - 1].count

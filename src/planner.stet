@@ -1,6 +1,7 @@
 // Plans a whole show, a transition at a time. Every formation is full, so who takes which spot of
 // one only matters later if there are kept spots to come.
 import ./casting { Casting }
+import ./effort
 import ./geometry { Point }
 import ./permits { Permits }
 import ./plan {
@@ -11,16 +12,6 @@ import ./show { Show }
 import ./transition { DeadEnds, Obstacle, Transition }
 
 part proofs/planner
-
-// If the first casting has no safe paths, up to this many more are tried.
-const max_recasts = 150
-
-// That also stops once the search has tested this many steps, three times what one transition may.
-const max_work = 60_000_000
-
-// Starting over may look ahead from the start for each formation, so its time grows with the square
-// of the spots in the show. With this many, that's about a second.
-const max_spots_to_start_over = 1000
 
 // The show couldn't be planned as far as the formation at `index`, though it could up to the one
 // before. The best try met the obstacle on its way to the formation at `at`. That's the same one,
@@ -75,7 +66,7 @@ fn find_frames(show: Show, edit dead_ends: DeadEnds) -> List<Frame> {
   whole = look_ahead(show, count, edit dead_ends)
   if whole.made == count { return whole.frames }
 
-  is_large = count * show.dancers.size > max_spots_to_start_over
+  is_large = count * show.dancers.size > effort.max_spots_to_start_over
   first = if is_large { whole.made } else { 0 }
   var frames = if is_large { copy whole.frames } else { opening(show) }, work = 0
   for index in first..count {
@@ -176,8 +167,8 @@ fn recast(
   var trouble = copy first.trouble else return first
   var furthest = first
   var tried: List<(List<Permits>, Trouble)> = [(casting.guide(), trouble)]
-  for _ in 0..max_recasts {
-    if work > max_work or trouble.at >= casting.count() { break }
+  for _ in 0..effort.max_recasts {
+    if work > effort.max_work_to_recast or trouble.at >= casting.count() { break }
     casting.avoid(trouble.at, places_at_fault(show, trouble))
     guide = casting.guide()
     if tried.first_where(earlier => earlier.0 == guide) is some(earlier) {

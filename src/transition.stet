@@ -1,6 +1,7 @@
 // Plans the way from one formation to the next.
 import random
 import ./detours
+import ./effort
 import ./faults { Fault, come_too_close }
 import ./geometry { Point, Step, are_too_close, is_no_longer_than, max_length, squared_distance }
 import ./grid
@@ -13,19 +14,9 @@ import ./show { Counts, Limits }
 
 part proofs/transition
 
-// If the first way of sharing out the spots has no safe paths, up to this many more are tried.
-const max_retries = 150
-
-// Retries also stop once the search has tested this many steps, which takes a few seconds. A clock
-// would make the answer depend on the machine.
-const max_work = 20_000_000
-
-// One try may go on for longer, as a thousand dancers who all cross need most of this.
-const max_try_work = 50_000_000
-
 // What's added to the cost of giving a dancer a spot, as that has led to trouble before. Each retry
 // adds less than 5e16.
-type Penalty = Int where 0 <= it <= max_retries * 50_000_000_000_000_000
+type Penalty = Int where 0 <= it <= effort.max_retries * 50_000_000_000_000_000
 
 pub data Transition {
   limits: Limits,
@@ -209,8 +200,8 @@ fn Transition.search(self, take first_choices: List<Int>) -> Attempt {
 
   // The seed is fixed, so that a file always gives the same sheets.
   var rng = random.new(1)
-  for _ in 0..max_retries {
-    if best.faults.is_empty() or work > max_work { break }
+  for _ in 0..effort.max_retries {
+    if best.faults.is_empty() or work > effort.max_work_to_retry { break }
     for dancer in Set.of(latest.faults.flat_map(fault => fault.breach.dancers())) {
       spot = choices[dancer]
       scale = @limits.distance * @limits.distance + squared_distance(@from[dancer], @spots[spot])
@@ -223,6 +214,7 @@ fn Transition.search(self, take first_choices: List<Int>) -> Attempt {
       panic("penalties put no spot out of reach")
     }
 
+    // Sharing the spots out counts as a test for each dancer and spot.
     work += @spots.size * @spots.size
     if next == choices { continue }
     choices = next
@@ -238,7 +230,7 @@ fn Transition.attempt(self, choices: [Int]) -> Attempt {
   proved require @is_shared_out_by(choices)
   claim @is_tried_by(result)
 
-  paths.lay_out(@limits, @from, @places(choices), @counts, max_try_work)
+  paths.lay_out(@limits, @from, @places(choices), @counts, effort.max_try_work)
 }
 
 fn Transition.places(self, choices: [Int]) -> Frame { choices.map(spot => @spots[spot]) }
