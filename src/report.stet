@@ -7,6 +7,7 @@ import ./planner { Trouble }
 import ./shortages { Miss, Shortage }
 import ./show { Limits, Show, length_text, point_text }
 import ./transition { Obstacle, Transition }
+import ./wording { listing }
 
 // One wrong number can put every pair in trouble. All the dancers are still named.
 const max_details = 10
@@ -186,13 +187,3 @@ fn Scene.gap(self, distance: Int) -> Text {
 }
 
 fn counts_text(counts: Int) -> Text { counts.with_noun("count", "counts") }
-
-pub fn listing(items: [Text]) -> Text {
-  claim if items.size == 1 { result == items[0] }
-  claim if items.size > 1 {
-    result == items[..items.size - 1].join(", ") + " and " + items[items.size - 1]
-  }
-
-  [_, .., last] = items else return items.join("")
-  "{items[..items.size - 1].join(", ")} and {last}"
-}

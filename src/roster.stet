@@ -3,9 +3,9 @@
 import unicode { name_key }
 import ./matching
 import ./permits { Keeper, Who }
-import ./report { listing }
 import ./show { Dancer }
 import ./show_file { Mistake }
+import ./wording { listing }
 
 // A name as it's written on a line.
 pub data Mention { name: Text, line: Int }
