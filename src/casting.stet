@@ -52,14 +52,14 @@ pub fn Casting.new(show: Show, count: Int) -> Casting {
       if is_in_reach[place][spot] { cost } else { cost + fine }
     }))
 
-    Move { permits: Permits(show.keepers[index]), is_in_reach, costs }
+    Move { permits: Permits(formation.keepers), is_in_reach, costs }
   })
 
   // The seed is fixed, so that a file always gives the same sheets.
   var casting = Casting { size, moves, too_far, rng: random.new(1) }
   casting.steer(List.filled_by(size, dancer => {
-    show.keepers[..count].any(
-      row => row.any(keeper => keeper is some(kept) and kept.includes(dancer))
+    show.formations[..count].any(
+      formation => formation.keepers.any(keeper => keeper is some(kept) and kept.includes(dancer))
     )
   }))
 

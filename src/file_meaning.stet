@@ -39,7 +39,7 @@ pub spec fn lines_under(lines: [Line], keyword: Str, heading: Str, headings: Int
   lines_under(earlier, keyword, heading, headings) + if is_one { [last] } else { [] }
 }
 
-spec fn spot_lines(lines: [Line], formations: Int) -> List<Line> {
+pub spec fn spot_lines(lines: [Line], formations: Int) -> List<Line> {
   lines_under(lines, "spot", "formation", formations)
 }
 
@@ -117,12 +117,13 @@ pub spec fn gives_formation(line: Line, name: Str, counts: Int) -> Bool {
   has_name(line, name) and parsed_int(line[line.size - 2]) == counts
 }
 
-// spot X Y, or spot X Y for NAME
 pub spec fn give_spots(given: [Line], spots: [Point]) -> Bool {
-  given.size == spots.size and every index, spot in spots {
-    (given[index].size == 3 or given[index].size > 4 and given[index][3] == "for")
-      and spell(given[index][1], given[index][2], spot)
-  }
+  given.size == spots.size and every index, spot in spots { gives_spot(given[index], spot) }
+}
+
+// spot X Y, or spot X Y for NAME
+pub spec fn gives_spot(line: Line, spot: Point) -> Bool {
+  (line.size == 3 or line.size > 4 and line[3] == "for") and spell(line[1], line[2], spot)
 }
 
 pub spec fn has_name(line: Line, name: Str) -> Bool {
@@ -136,7 +137,7 @@ pub spec fn give_keepers(lines: [Line], show: Show) -> Bool {
     any names: List<List<Mention?>> {
       give_groups(lines, groups)
         and give_kept_names(lines, names)
-        and are_named_by(show.keepers, names, show.dancers, groups)
+        and are_named_by(show.formations, names, show.dancers, groups)
     }
   }
 }
@@ -161,13 +162,11 @@ pub spec fn give_kept_names(lines: [Line], names: [List<Mention?>]) -> Bool {
 }
 
 spec fn give_names(given: [Line], names: [Mention?]) -> Bool {
-  given.size == names.size and every index, name in names {
-    if name is some(mention) {
-      ends_with_name(given[index], 4, mention.name)
-    } else {
-      given[index].size == 3
-    }
-  }
+  given.size == names.size and every index, name in names { gives_kept_name(given[index], name) }
+}
+
+pub spec fn gives_kept_name(line: Line, name: Mention?) -> Bool {
+  if name is some(mention) { ends_with_name(line, 4, mention.name) } else { line.size == 3 }
 }
 
 spec fn ends_with_name(line: Line, from: Size, name: Str) -> Bool {

@@ -13,6 +13,8 @@ pub fn Keeper.includes(self, dancer: Int) -> Bool {
 }
 
 // `keepers` has an item for each spot, which is none for a plain one.
+pub fn is_any_kept(keepers: [Keeper?]) -> Bool { keepers.any(keeper => keeper is not none) }
+
 pub spec fn may_take(keepers: [Keeper?], dancer: Int, spot: Int) -> Bool {
   opaque
   every index, keeper in keepers {
@@ -32,7 +34,7 @@ pub fn Permits.new(keepers: [Keeper?]) -> Permits {
   claim result.are_for(keepers)
   claim result.are_open() == every keeper in keepers { keeper is none }
 
-  if keepers.all(keeper => keeper is none) { return Permits {} }
+  if not is_any_kept(keepers) { return Permits {} }
   Permits { barred: List.filled_by(keepers.size, dancer => barred_spots(keepers, dancer)) }
 }
 

@@ -95,7 +95,7 @@ pub spec fn is_made(show: Show, frames: [Frame], index: Int) -> Bool {
   arrival = show.formations[..index + 1].sum(each => each.counts)
   0 <= arrival < frames.size
     and fills(frames[arrival], show.formations[index].spots)
-    and honors(frames[arrival], show.formations[index].spots, show.keepers[index])
+    and honors(frames[arrival], show.formations[index].spots, show.formations[index].keepers)
 }
 
 // Nobody is on a spot that they may not take.
@@ -118,7 +118,7 @@ pub proof fn kept_spot_is_taken(safe: Plan, index: Int, spot: Int) {
   require 0 <= index < safe.show.formations.size, 0 <= spot < safe.show.dancers.size
 
   spec frame = safe.frames[safe.show.formations[..index + 1].sum(each => each.counts)]
-  claim if safe.show.keepers[index][spot] is some(keeper) {
+  claim if safe.show.formations[index].keepers[spot] is some(keeper) {
     any dancer in 0..frame.size {
       keeper.includes(dancer) and frame[dancer] == safe.show.formations[index].spots[spot]
     }
@@ -189,11 +189,11 @@ fn check_formations(show: Show, frames: [Frame]) -> Bool {
   claim result == makes_formations(show, frames)
 
   var arrival = 0
-  for index, formation in show.formations {
+  for formation in show.formations {
     arrival += formation.counts
     frame = frames.get(arrival) else return false
     if not check_fills(frame, formation.spots) { return false }
-    if not check_keepers(frame, formation.spots, show.keepers[index]) { return false }
+    if not check_keepers(frame, formation.spots, formation.keepers) { return false }
   }
 
   true

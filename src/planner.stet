@@ -44,7 +44,7 @@ pub fn plan_show(show: Show) -> Plan {
 
   // A move that fails may be avoided by other spots, where everyone may even walk straight. So with
   // kept spots, it's only tried on a leash once the show has failed without that.
-  var dead_ends = DeadEnds(show.keepers.all(row => row.all(keeper => keeper is none)))
+  var dead_ends = DeadEnds(not show.has_kept_spots())
   frames = find_frames(show, edit dead_ends) catch first {
     if first.is_certain or not dead_ends.turn_to_last_resort() { fail first }
     find_frames(show, edit dead_ends) catch second {
@@ -104,7 +104,7 @@ fn look_ahead(show: Show, count: Int, edit dead_ends: DeadEnds) -> Outcome {
     trouble.is_true_of(show) and trouble.index == count - 1
   }
 
-  last_kept = show.keepers[..count].find_last_where(row => row.any(keeper => keeper is not none))
+  last_kept = show.formations[..count].find_last_where(formation => formation.has_kept_spots())
     else return Outcome { made: 0, frames: opening(show) }
   casting = Casting(show, last_kept + 1)
   var work = 0
@@ -242,7 +242,7 @@ fn advance(
 
 fn transition_to(show: Show, index: Int, from: Frame, advice: Permits?) -> Transition {
   formation = show.formations[index]
-  var permits = Permits(show.keepers[index])
+  var permits = Permits(formation.keepers)
   if advice is some(advised) { permits = permits.within(advised, show.dancers.size) }
   Transition {
     limits: show.limits,
@@ -257,7 +257,7 @@ fn transition_to(show: Show, index: Int, from: Frame, advice: Permits?) -> Trans
 // since they stop any plan. `met` was met on the way into the formation that's named.
 fn verdict(show: Show, met: Trouble, best: Trouble) -> Trouble {
   proved require met.is_true_of(show), best.is_true_of(show), met.at == met.index == best.index
-  proved require met.transition.permits.are_for(show.keepers[met.at])
+  proved require met.transition.permits.are_for(show.formations[met.at].keepers)
   claim result.is_true_of(show)
   claim result.is_certain or not result.obstacle.stops_anyone(result.transition)
   claim result.is_certain or has_room(show.limits, show.formations[result.index].spots)
@@ -310,7 +310,7 @@ pub spec fn Trouble.is_true_of(self, show: Show) -> Bool {
     and is_part_of(show, @at, @transition)
     and @obstacle.is_true_of(@transition)
     and (@obstacle is :unsolved(_)
-      or @at == @index and @transition.permits.are_for(show.keepers[@at]))
+      or @at == @index and @transition.permits.are_for(show.formations[@at].keepers))
     and if @is_certain { cannot_make(show, @index) }
 }
 

@@ -37,7 +37,7 @@ fn next_places(show: Show, index: Int, places: [List<Point>]) -> List<List<Point
   proved require 0 <= index < show.formations.size, cover_every_plan(show, index, places)
   claim cover_every_plan(show, index + 1, result)
 
-  permits = Permits(show.keepers[index])
+  permits = Permits(show.formations[index].keepers)
   next =
     List.filled_by(places.size, dancer => spots_for(show, index, permits, dancer, places[dancer]))
   proof still_cover(show, index, places, next)
@@ -47,7 +47,7 @@ fn next_places(show: Show, index: Int, places: [List<Point>]) -> List<List<Point
 fn spots_for(show: Show, index: Int, permits: Permits, dancer: Int, from: [Point]) -> List<Point> {
   proved require 0 <= index < show.formations.size,
     0 <= dancer < show.dancers.size,
-    permits.are_for(show.keepers[index])
+    permits.are_for(show.formations[index].keepers)
   claim every spot in 0..show.dancers.size { is_followed(show, index, dancer, from, spot, result) }
 
   formation = show.formations[index]

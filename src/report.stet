@@ -19,7 +19,12 @@ pub fn trouble_text(show: Show, trouble: Trouble) -> Text {
   claim result.starts_with("{heading(show, trouble)}\n{roll_call(show, trouble.obstacle)}")
 
   start = show.formations[..trouble.at].sum(formation => formation.counts)
-  scene = Scene { show, transition: trouble.transition, keepers: show.keepers[trouble.at], start }
+  scene = Scene {
+    show,
+    transition: trouble.transition,
+    keepers: show.formations[trouble.at].keepers,
+    start,
+  }
 
   details = scene.details(trouble.obstacle)
   var text = "{heading(show, trouble)}\n{roll_call(show, trouble.obstacle)}"

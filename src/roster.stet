@@ -3,7 +3,7 @@
 import unicode { name_key }
 import ./matching
 import ./permits { Keeper, Who }
-import ./show { Dancer }
+import ./show { Dancer, Formation }
 import ./show_file { Mistake }
 import ./wording { listing }
 
@@ -14,16 +14,16 @@ pub data Group { title: Mention, members: List<Mention> = [] }
 
 // Whether each formation's spots are kept for just those whom `names` gives for them.
 pub spec fn are_named_by(
-  keepers: [List<Keeper?>],
+  formations: [Formation],
   names: [List<Mention?>],
   dancers: [Dancer],
   groups: [Group],
 ) -> Bool {
-  keepers.size == names.size
-    and every index, row in names { answer_to(keepers[index], row, dancers, groups) }
+  formations.size == names.size
+    and every index, row in names { answer_to(formations[index].keepers, row, dancers, groups) }
 }
 
-spec fn answer_to(
+pub spec fn answer_to(
   keepers: [Keeper?],
   names: [Mention?],
   dancers: [Dancer],

@@ -13,8 +13,10 @@ pub type Name = Text where not it.has('\n')
 
 pub data Dancer { name: Name, start: Point }
 
-// `counts` is the time for getting here from the formation before.
-pub data Formation { name: Name, counts: Counts, spots: List<Point> }
+// `counts` is the time for getting here from the formation before. `keepers` says whom each spot is
+// kept for.
+pub data Formation { name: Name, counts: Counts, spots: List<Point>, keepers: List<Keeper?> }
+  where keepers.size == spots.size
 
 // A rectangle, which includes its edges.
 pub data Stage { low: Point, high: Point } where low.x <= high.x and low.y <= high.y
@@ -23,16 +25,8 @@ pub data Stage { low: Point, high: Point } where low.x <= high.x and low.y <= hi
 // the sheets, and the other limits may have more.
 pub data Limits { speed: Length, distance: Length, stage: Stage, decimals: Decimals = max_decimals }
 
-// `keepers` says, for each formation, whom each of its spots is kept for.
-pub data Show {
-  limits: Limits,
-  dancers: List<Dancer>,
-  formations: List<Formation>,
-  keepers: List<List<Keeper?>>,
-}
+pub data Show { limits: Limits, dancers: List<Dancer>, formations: List<Formation> }
   where dancers.size > 0,
-    keepers.size == formations.size,
-    every row in keepers { row.size == dancers.size },
     every formation in formations { formation.spots.size == dancers.size },
     every dancer in dancers { limits.stage.has(dancer.start) },
     every formation in formations {
@@ -42,6 +36,12 @@ pub data Show {
     every formation in formations {
       every spot in formation.spots { grid.has(limits.decimals, spot) }
     }
+
+pub fn Formation.has_kept_spots(self) -> Bool { permits.is_any_kept(@keepers) }
+
+pub fn Show.has_kept_spots(self) -> Bool {
+  @formations.any(formation => formation.has_kept_spots())
+}
 
 pub fn Limits.can_reach(self, from: Point, to: Point, counts: Int) -> Bool {
   claim result == is_no_longer_than(Step { from, to }, @speed * counts)

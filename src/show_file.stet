@@ -1,14 +1,14 @@
 // Reads a show from the text format that README.md describes.
 import unicode
 import ./file_meaning {
-  Line, are_all_used, begins_with, describe, give_dancers, give_formations, give_groups,
-  give_kept_names, lines_of, lines_under, sets, sets_decimals, sets_stage, spell_ends, spells,
+  Line, are_all_used, begins_with, describe, give_dancers, give_groups, give_kept_names,
+  give_keepers, just_fits, gives_formation, gives_kept_name, gives_spot, lines_of, lines_under,
+  sets, sets_decimals, sets_stage, spell_ends, spells, spot_lines,
 }
 import ./geometry { Coordinate, Length, Point, max_length }
 import ./grid { Decimals, max_decimals }
-import ./permits { Keeper }
-import ./roster { Group, Mention, Roster, are_named_by }
-import ./show { Counts, Dancer, Formation, Limits, Show, Stage, length_text, point_text }
+import ./roster { Group, Mention, Roster, answer_to, are_named_by }
+import ./show { Counts, Dancer, Formation, Limits, Name, Show, Stage, length_text, point_text }
 
 part proofs/show_file
 
@@ -27,11 +27,14 @@ type Draft {
   dancers: List<Dancer> = [],
   groups: List<Group> = [],
   kinds_by_key: Map<Text, Text> = Map(),  // Whether each name is a "dancer" or a "group".
-  formations: List<Formation> = [],
-  formation_lines: List<Int> = [],
-  kept_for: List<List<Mention?>> = [],
+  formations: List<DraftFormation> = [],
   places: List<(Point, Int)> = [],
 }
+
+// A formation whose names haven't been looked up yet, as they may be declared later.
+type DraftFormation { name: Name, line: Int, counts: Counts, spots: List<DraftSpot> = [] }
+
+type DraftSpot { place: Point, kept_for: Mention? }
 
 pub fn parse(text: Str) -> Show {
   claim if succeeds { describe(split_up(text), result) }
@@ -155,9 +158,7 @@ fn Draft.add_formation(edit self, words: [Str], line: Int) {
     message: "\"{number}\" isn't a whole number of counts from 1 to {show.max_counts}",
   }
 
-  @formations.push(Formation { name, counts, spots: [] })
-  @formation_lines.push(line)
-  @kept_for.push([])
+  @formations.push(DraftFormation { name, line, counts })
 }
 
 fn Draft.add_spot(edit self, words: [Str], line: Int, decimals: Decimals) {
@@ -167,10 +168,9 @@ fn Draft.add_spot(edit self, words: [Str], line: Int, decimals: Decimals) {
     fail BadLine { message: "a spot has to come after its formation" }
   }
 
-  spot = read_point(x, y, decimals)
-  @formations[@formations.size - 1].spots.push(spot)
-  @kept_for[@kept_for.size - 1].push(kept_for)
-  @places.push((spot, line))
+  place = read_point(x, y, decimals)
+  @formations[@formations.size - 1].spots.push(DraftSpot { place, kept_for })
+  @places.push((place, line))
 }
 
 // Takes the words after a spot's place.
@@ -192,14 +192,11 @@ fn Draft.finish(self, lines: ProofOnly<List<Line>>) -> Show {
   if @dancers.is_empty() { fail missing("dancer NAME at X Y") }
   if @formations.is_empty() { fail missing("formation NAME in N counts") }
 
-  for index, formation in @formations {
+  for formation in @formations {
     if formation.spots.size != @dancers.size {
       spots = formation.spots.size.with_noun("spot", "spots")
       dancers = @dancers.size.with_noun("dancer", "dancers")
-      fail Mistake {
-        line: @formation_lines[index],
-        message: "{formation.name} has {spots} for {dancers}",
-      }
+      fail Mistake { line: formation.line, message: "{formation.name} has {spots} for {dancers}" }
     }
   }
 
@@ -210,28 +207,38 @@ fn Draft.finish(self, lines: ProofOnly<List<Line>>) -> Show {
     }
   }
 
-  Show {
+  finished = Show {
     limits: Limits { speed, distance, stage, decimals: @decimals else max_decimals },
     dancers: @dancers,
-    formations: @formations,
-    keepers: @keepers(),
+    formations: @finish_formations(),
   }
+
+  proof keeps_its_names(self, lines, finished)
+  proof if @stage is none { keeps_its_places(self, finished) }
+  finished
 }
 
-fn Draft.keepers(self) -> List<List<Keeper?>> {
-  claim if succeeds { are_named_by(result, @kept_for, @dancers, @groups) }
+fn Draft.finish_formations(self) -> List<Formation> {
+  claim if succeeds { @has_formations(result) }
 
   roster = Roster(@dancers, @groups)
-  var keepers = List<List<Keeper?>>()
-  for index, names in @kept_for {
-    invariant are_named_by(keepers, @kept_for[..index], @dancers, @groups)
-
-    formation = Mention { name: @formations[index].name, line: @formation_lines[index] }
-    keepers.push(roster.keepers(formation, names))
+  var formations = List<Formation>()
+  for draft in @formations {
+    keepers = roster.keepers(Mention { name: draft.name, line: draft.line }, draft.kept_for())
+    formations.push(Formation {
+      name: draft.name,
+      counts: draft.counts,
+      spots: draft.places(),
+      keepers,
+    })
   }
 
-  keepers
+  formations
 }
+
+fn DraftFormation.places(self) -> List<Point> { @spots.map(spot => spot.place) }
+
+fn DraftFormation.kept_for(self) -> List<Mention?> { @spots.map(spot => spot.kept_for) }
 
 fn read_stage(words: [Str]) -> Stage {
   claim if succeeds {

@@ -1,5 +1,6 @@
 import random
 import ./helpers { show_text }
+import ./permits { Keeper }
 
 const duet = """
   # Every kind of line
@@ -38,9 +39,9 @@ test "reads every kind of line" {
         name: "Lean in",
         counts: 8,
         spots: [Point { x: 0, y: 2000 }, Point { x: 0, y: 4001 }],
+        keepers: [none, none],
       },
     ],
-    keepers: [[none, none]],
   }
 }
 
@@ -156,7 +157,8 @@ test "a mistake in a group is refused" {
 
 test "a spot is kept by a name in any case, which may be declared later" {
   kept = duet.replace("0 2", "0 2 for MARY   jo").replace("4.001", "4.001 for all for one")
-  expect parse("{kept}\ngroup All for One\nmember ann\nmember Mary Jo").keepers == [
+  read = parse("{kept}\ngroup All for One\nmember ann\nmember Mary Jo")
+  expect read.formations.map(formation => formation.keepers) == [
     [
       Keeper { name: "Mary Jo", who: :dancer(1) },
       Keeper { name: "All for One", who: :group([true, true]) },

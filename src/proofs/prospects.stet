@@ -42,7 +42,7 @@ spec fn is_followed(
   formation = show.formations[index]
   reach = show.limits.speed * formation.counts
   to.has(formation.spots[spot])
-    or not may_take(show.keepers[index], dancer, spot)
+    or not may_take(formation.keepers, dancer, spot)
     or every place in from {
       not is_no_longer_than(Step { from: place, to: formation.spots[spot] }, reach)
     }
