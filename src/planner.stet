@@ -1,6 +1,7 @@
 // Plans a whole show, a transition at a time. Every formation is full, so who takes which spot of
 // one only matters later if there are kept spots to come.
 import ./casting { Casting }
+import ./dead_ends { DeadEnds }
 import ./effort
 import ./geometry { Point }
 import ./permits { Permits }
@@ -9,7 +10,7 @@ import ./plan {
 }
 import ./prospects
 import ./show { Show }
-import ./transition { DeadEnds, Obstacle, Transition }
+import ./transition { Leashing, Obstacle, Transition }
 
 part proofs/planner
 
@@ -26,6 +27,9 @@ pub data Trouble {
 
 // How far a try got, and what stopped it. `frames` makes the first `made` formations.
 type Outcome { made: Int, frames: List<Frame>, trouble: Trouble? = none }
+
+// One search of a show. `work` is all that it has done so far.
+type Search { show: read Show, leashing: Leashing, dead_ends: DeadEnds = DeadEnds(), work: Int = 0 }
 
 pub fn plan_show(show: Show) -> Plan {
   claim if succeeds { result.show == show }
@@ -44,10 +48,13 @@ pub fn plan_show(show: Show) -> Plan {
 
   // A move that fails may be avoided by other spots, where everyone may even walk straight. So with
   // kept spots, it's only tried on a leash once the show has failed without that.
-  var dead_ends = DeadEnds(not show.has_kept_spots())
-  frames = find_frames(show, edit dead_ends) catch first {
-    if first.is_certain or not dead_ends.turn_to_last_resort() { fail first }
-    find_frames(show, edit dead_ends) catch second {
+  leashing: Leashing = if show.has_kept_spots() { :far_detours } else { :far_detours_and_failures }
+  var search = Search { show, leashing }
+  frames = search.find_frames() catch first {
+    can_leash_more = leashing is :far_detours and not search.dead_ends.is_empty()
+    if first.is_certain or not can_leash_more { fail first }
+    var again = Search { show, leashing: :far_detours_and_failures, dead_ends: search.dead_ends }
+    again.find_frames() catch second {
       fail if second.index < first.index { first } else { second }
     }
   }
@@ -58,36 +65,32 @@ pub fn plan_show(show: Show) -> Plan {
 // If the show can't be planned as a whole, this starts over and adds a formation at a time, looking
 // ahead to any that it can't add. So it fails at just the formation where the show, cut off there,
 // would. A large show carries on from as far as the whole got.
-fn find_frames(show: Show, edit dead_ends: DeadEnds) -> List<Frame> {
-  claim if succeeds { makes_first(show, show.formations.size, result) }
-  claim if fails trouble { trouble.is_true_of(show) }
+fn Search.find_frames(edit self) -> List<Frame> {
+  claim if succeeds { makes_first(@show, @show.formations.size, result) }
+  claim if fails trouble { trouble.is_true_of(@show) }
 
-  count = show.formations.size
-  whole = look_ahead(show, count, edit dead_ends)
+  count = @show.formations.size
+  whole = @look_ahead(count)
   if whole.made == count { return whole.frames }
 
-  is_large = count * show.dancers.size > effort.max_spots_to_start_over
+  is_large = count * @show.dancers.size > effort.max_spots_to_start_over
   first = if is_large { whole.made } else { 0 }
-  var frames = if is_large { copy whole.frames } else { opening(show) }, work = 0
+  var frames = if is_large { copy whole.frames } else { opening(@show) }
   for index in first..count {
-    advance(show, index, none, edit frames, edit dead_ends, edit work) catch trouble {
+    @advance(index, none, edit frames) catch trouble {
       if trouble.obstacle is :crowded_start(_) | :crowded_spots(_, _) {
-        fail verdict(show, trouble, trouble)
+        fail verdict(@show, trouble, trouble)
       }
 
-      outcome = if index + 1 == count {
-        copy whole
-      } else {
-        look_ahead(show, index + 1, edit dead_ends)
-      }
+      outcome = if index + 1 == count { copy whole } else { @look_ahead(index + 1) }
 
       if outcome.made == index + 1 {
         frames = outcome.frames
       } else if trouble.obstacle is :out_of_reach(_) and outcome.trouble is some(better) {
         // The shortage may only be there because nobody looked ahead.
-        fail verdict(show, trouble, better)
+        fail verdict(@show, trouble, better)
       } else {
-        fail verdict(show, trouble, trouble)
+        fail verdict(@show, trouble, trouble)
       }
     }
   }
@@ -97,28 +100,26 @@ fn find_frames(show: Show, edit dead_ends: DeadEnds) -> List<Frame> {
 
 // Plans the first `count` formations with all their kept spots in view, if there are any. It only
 // tells of trouble that would explain why the last of them can't be made.
-fn look_ahead(show: Show, count: Int, edit dead_ends: DeadEnds) -> Outcome {
-  proved require 0 <= count <= show.formations.size
-  claim result.made <= count and makes_first(show, result.made, result.frames)
+fn Search.look_ahead(edit self, count: Int) -> Outcome {
+  proved require 0 <= count <= @show.formations.size
+  claim result.made <= count and makes_first(@show, result.made, result.frames)
   claim if result.trouble is some(trouble) {
-    trouble.is_true_of(show) and trouble.index == count - 1
+    trouble.is_true_of(@show) and trouble.index == count - 1
   }
 
-  last_kept = show.formations[..count].find_last_where(formation => formation.has_kept_spots())
-    else return Outcome { made: 0, frames: opening(show) }
-  casting = Casting(show, last_kept + 1)
-  var work = 0
-  var outcome = follow(show, count, casting.guide(), edit dead_ends, edit work)
+  last_kept = @show.formations[..count].find_last_where(formation => formation.has_kept_spots())
+    else return Outcome { made: 0, frames: opening(@show) }
+  casting = Casting(@show, last_kept + 1)
+  work_limit = @work + effort.max_work_to_recast
+  var outcome = @follow(count, casting.guide())
   trouble = copy outcome.trouble else return outcome
   is_cut_short = trouble.at < count - 1 and last_kept == count - 1
-  if is_cut_short and last_move_trouble(show, casting) is some(later) {
+  if is_cut_short and last_move_trouble(@show, casting) is some(later) {
     return Outcome { ..outcome, trouble: later }
   }
 
   is_unsafe = trouble.obstacle is :unsolved(_) and casting.is_in_reach()
-  if is_unsafe {
-    outcome = recast(show, count, casting, outcome, edit dead_ends, edit work)
-  }
+  if is_unsafe { outcome = @recast(count, casting, outcome, work_limit) }
 
   is_telling = trouble.at == count - 1 or is_unsafe and last_kept == count - 1
   told = if is_telling {
@@ -153,28 +154,27 @@ fn last_move_trouble(show: Show, casting: Casting) -> Trouble? {
 // A casting knows nothing of dancers getting in each other's way. So after each failure, the walks
 // of the dancers in trouble cost more, until it's cheaper to go by other spots. Returns a plan, or
 // else the first try that got furthest before it found no safe paths.
-fn recast(
-  show: Show,
+fn Search.recast(
+  edit self,
   count: Int,
   take casting: Casting,
   take first: Outcome,
-  edit dead_ends: DeadEnds,
-  edit work: Int,
+  work_limit: Int,
 ) -> Outcome {
-  proved require first.is_planned_or_unsolved(show, count)
-  claim result.is_planned_or_unsolved(show, count) and result.made >= first.made
+  proved require first.is_planned_or_unsolved(@show, count)
+  claim result.is_planned_or_unsolved(@show, count) and result.made >= first.made
 
   var trouble = copy first.trouble else return first
   var furthest = first
   var tried: List<(List<Permits>, Trouble)> = [(casting.guide(), trouble)]
   for _ in 0..effort.max_recasts {
-    if work > effort.max_work_to_recast or trouble.at >= casting.count() { break }
-    casting.avoid(trouble.at, places_at_fault(show, trouble))
+    if @work > work_limit or trouble.at >= casting.count() { break }
+    casting.avoid(trouble.at, places_at_fault(@show, trouble))
     guide = casting.guide()
     if tried.first_where(earlier => earlier.0 == guide) is some(earlier) {
       trouble = copy earlier.1
     } else if casting.is_in_reach() {
-      latest = follow(show, count, guide, edit dead_ends, edit work)
+      latest = @follow(count, guide)
       trouble = copy latest.trouble else return latest
       tried.push((guide, copy trouble))
       if trouble.obstacle is :unsolved(_) and latest.made > furthest.made { furthest = latest }
@@ -194,20 +194,14 @@ fn places_at_fault(show: Show, trouble: Trouble) -> List<Int> {
   )
 }
 
-fn follow(
-  show: Show,
-  count: Int,
-  guide: [Permits],
-  edit dead_ends: DeadEnds,
-  edit work: Int,
-) -> Outcome {
-  proved require 0 <= count <= show.formations.size
-  claim result.is_try_at(show, count)
-  claim if result.trouble is some(trouble) { trouble.is_met_in(show, trouble.at < guide.size) }
+fn Search.follow(edit self, count: Int, guide: [Permits]) -> Outcome {
+  proved require 0 <= count <= @show.formations.size
+  claim result.is_try_at(@show, count)
+  claim if result.trouble is some(trouble) { trouble.is_met_in(@show, trouble.at < guide.size) }
 
-  var frames = opening(show)
+  var frames = opening(@show)
   for index in 0..count {
-    advance(show, index, guide.get(index), edit frames, edit dead_ends, edit work) catch trouble {
+    @advance(index, guide.get(index), edit frames) catch trouble {
       return Outcome { made: index, frames, trouble }
     }
   }
@@ -218,22 +212,15 @@ fn follow(
 fn opening(show: Show) -> List<Frame> { [show.dancers.map(dancer => dancer.start)] }
 
 // Adds the transition to the formation at `index`, with everyone on a spot that they're advised to.
-fn advance(
-  show: Show,
-  index: Int,
-  advice: Permits?,
-  edit frames: List<Frame>,
-  edit dead_ends: DeadEnds,
-  edit work: Int,
-) {
-  proved require index < show.formations.size, makes_first(show, index, frames)
-  claim if succeeds { makes_first(show, index + 1, frames) }
+fn Search.advance(edit self, index: Int, advice: Permits?, edit frames: List<Frame>) {
+  proved require index < @show.formations.size, makes_first(@show, index, frames)
+  claim if succeeds { makes_first(@show, index + 1, frames) }
   claim if fails trouble {
-    trouble.at == index and trouble.is_met_in(show, advice is not none)
+    trouble.at == index and trouble.is_met_in(@show, advice is not none)
   }
 
-  transition = transition_to(show, index, frames[frames.size - 1], advice)
-  solved = transition.solve(edit dead_ends, edit work) catch obstacle {
+  transition = transition_to(@show, index, frames[frames.size - 1], advice)
+  solved = transition.solve(@leashing, edit @dead_ends, edit @work) catch obstacle {
     fail Trouble { index, at: index, transition, obstacle }
   }
 

@@ -1,5 +1,6 @@
 // Plans the way from one formation to the next.
 import random
+import ./dead_ends { DeadEnd, DeadEnds }
 import ./detours
 import ./effort
 import ./faults { Fault, come_too_close }
@@ -41,7 +42,7 @@ pub spec fn Transition.is_solved_by(self, frames: [Frame]) -> Bool {
     }
 }
 
-spec fn Transition.is_tried_by(self, attempt: Attempt) -> Bool {
+pub spec fn Transition.is_tried_by(self, attempt: Attempt) -> Bool {
   attempt.is_honest(@limits, @from, @counts) and every dancer, place in attempt.frames[@counts] {
     any spot in 0..@spots.size { place == @spots[spot] and @permits.allow(dancer, spot) }
   }
@@ -106,55 +107,46 @@ pub spec fn Transition.is_shared_out_by(self, choices: [Int]) -> Bool {
   @allows(choices) and every dancer, spot in choices { @reaches(dancer, spot) }
 }
 
-// The transitions that the search has given up on. A show with kept spots can come to the same one
-// several times, and giving up is slow. With `is_last_resort`, a leash is tried before giving up.
-pub type DeadEnds { is_last_resort: Bool, met: List<DeadEnd> = [] }
-  claim every each in @met { each.transition.is_tried_by(each.best) }
-
-type DeadEnd { transition: Transition, is_last_resort: Bool, best: Attempt }
-
-pub fn DeadEnds.new(is_last_resort: Bool) -> DeadEnds { DeadEnds { is_last_resort } }
-
-// Returns whether any dead end is yet to be tried on a leash.
-pub fn DeadEnds.turn_to_last_resort(edit self) -> Bool {
-  @is_last_resort = true
-  @met.any(each => not each.is_last_resort)
-}
-
-fn DeadEnds.recall(self, transition: Transition, is_last_resort: Bool) -> Attempt? {
-  claim if result is some(best) { transition.is_tried_by(best) }
-
-  known = try @met.first_where(
-    each => each.is_last_resort == is_last_resort and each.transition == transition
-  )
-  known.best
-}
+// Which moves are laid out again with everyone on a leash.
+pub type Leashing = far_detours | far_detours_and_failures
 
 // Returns a frame for each count, beginning with `from`. It adds the search's work to `work`, and
 // that's the same for a dead end that's remembered.
-pub fn Transition.solve(self, edit dead_ends: DeadEnds, edit work: Int) -> List<Frame> {
+pub fn Transition.solve(
+  self,
+  leashing: Leashing,
+  edit dead_ends: DeadEnds,
+  edit work: Int,
+) -> List<Frame> {
   claim if succeeds { @is_solved_by(result) }
   claim if fails obstacle { obstacle.is_true_of(self) }
 
-  is_last_resort = dead_ends.is_last_resort
-  best = dead_ends.recall(self, is_last_resort) else {
-    var latest = dead_ends.recall(self, false) else @search(@first_choices())
-    if latest.faults.is_empty() or is_last_resort {
-      latest = detours.try_leashes(@limits, @from, @counts, latest)
-    }
-
-    if not latest.faults.is_empty() {
-      dead_ends.met.push(DeadEnd { transition: self, is_last_resort, best: latest })
-    }
-
-    latest
-  }
-
+  best = @best_attempt(leashing, edit dead_ends)
   work += best.work
   if not best.faults.is_empty() { fail Obstacle.unsolved(best.faults) }
   proof plan.safe_arrival_fills(@limits, best.frames[@counts - 1], best.frames[@counts], @spots)
   proof pigeonhole(best.frames[@counts], place => place, @spots)
   best.frames
+}
+
+// Tries spots and then leashes, but neither of them twice for the same dead end.
+fn Transition.best_attempt(self, leashing: Leashing, edit dead_ends: DeadEnds) -> Attempt {
+  claim if succeeds { @is_tried_by(result) }
+  claim if fails obstacle { obstacle.is_true_of(self) }
+
+  var best = match dead_ends.recall(self) {
+    some(known) if known.is_leashed or leashing is :far_detours => return known.best
+    some(known) => known.best
+    none => @search(@first_choices())
+  }
+
+  is_leashed = best.faults.is_empty() or leashing is :far_detours_and_failures
+  if is_leashed { best = detours.try_leashes(@limits, @from, @counts, best) }
+  if not best.faults.is_empty() {
+    dead_ends.remember(DeadEnd { transition: self, best, is_leashed })
+  }
+
+  best
 }
 
 // Returns each dancer's spot for the first try, unless no try could succeed.
