@@ -3,6 +3,8 @@ import ./helpers { show_text }
 import ./shortages { Kind, Miss, Shortage }
 import ./show { point_text }
 import ./show_file
+import ./transition { Obstacle }
+import ./verdict { Trouble }
 
 fn planned(limits: Str, starts: Str, formations: [(Int, Str)]) -> Plan {
   plan_show(show_file.parse(show_text(limits, starts, formations)))

@@ -3,10 +3,10 @@ import ./faults { Fault }
 import ./geometry
 import ./grid { max_decimals }
 import ./permits { Keeper }
-import ./planner { Trouble }
 import ./shortages { Miss, Shortage }
 import ./show { Limits, Show, length_text, point_text }
 import ./transition { Obstacle, Transition }
+import ./verdict { Trouble }
 import ./wording { listing }
 
 // One wrong number can put every pair in trouble. All the dancers are still named.
@@ -59,17 +59,17 @@ fn decimals_hint(limits: Limits) -> Text {
 }
 
 fn heading(show: Show, trouble: Trouble) -> Text {
-  // It only says "exists" where `planner.no_plan_exists` applies.
+  // It only says "exists" where `verdict.no_plan_exists` applies.
   claim if not trouble.is_certain {
     result.starts_with("No safe plan was found for transition {trouble.index + 1}, ")
   } else {
     result.starts_with("No safe plan exists for transition {trouble.index + 1}, ")
   }
 
-  verdict = if trouble.is_certain { "exists" } else { "was found" }
+  finding = if trouble.is_certain { "exists" } else { "was found" }
   from = if trouble.index == 0 { "the start" } else { show.formations[trouble.index - 1].name[..] }
   to = show.formations[trouble.index].name
-  "No safe plan {verdict} for transition {trouble.index + 1}, from {from} to {to}."
+  "No safe plan {finding} for transition {trouble.index + 1}, from {from} to {to}."
 }
 
 fn roll_call(show: Show, obstacle: Obstacle) -> Text {

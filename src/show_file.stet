@@ -1,8 +1,8 @@
 // Reads a show from the text format that README.md describes.
 import unicode
 import ./file_meaning {
-  Line, are_all_used, begins_with, describe, give_dancers, give_groups, give_kept_names,
-  give_keepers, just_fits, gives_formation, gives_kept_name, gives_spot, lines_of, lines_under,
+  Line, are_all_used, begins_with, describe, give_dancers, give_groups, give_keepers,
+  give_kept_names, gives_formation, gives_kept_name, gives_spot, just_fits, lines_of, lines_under,
   sets, sets_decimals, sets_stage, spell_ends, spells, spot_lines,
 }
 import ./geometry { Coordinate, Length, Point, max_length }

@@ -1,5 +1,5 @@
 // Why a show has no plan if one of its transitions has none.
-part of planner
+part of verdict
 
 proof fn plan_has_each_transition(show: Show, frames: [Frame], index: Int) {
   require 0 <= index, begins_by_making(show, index + 1, frames)
