@@ -42,6 +42,14 @@ const solo_sheet = """
   """
 
 const octet: [u8] = embed "../examples/octet.txt"
+const duet: [u8] = embed "../examples/duet.txt"
+const readme: [u8] = embed "../README.md"
+
+// Whether README.md has these lines as an indented block.
+fn is_in_readme(text: [u8]) -> Bool {
+  lines = text.utf8_lossy().lines().map(line => if line.is_empty() { "" } else { "    {line}" })
+  lines.size > 0 and readme.contains(":\n\n{lines.join("\n")}\n\n")
+}
 
 // Sheets, which exit with 0
 
@@ -67,6 +75,14 @@ test "the example can be planned in tenths" with scenarios {
   })
 }
 
+test "README.md shows the duet, and the sheets that it gets" with scenarios {
+  expect is_in_readme(duet)
+  with_tool(() => {
+    result = run_command("-", input: duet)
+    expect result.exit_code == 0 and is_in_readme(result.stdout)
+  })
+}
+
 // No safe plan, which exits with 1
 
 test "trouble in a later transition leaves no sheets at all" with scenarios {
@@ -85,6 +101,12 @@ test "trouble in a later transition leaves no sheets at all" with scenarios {
 test "a ring that nobody can reach names all eight dancers" with scenarios {
   input = octet.replace("Ring in 8 counts", "Ring in 1 count")
   expect refusal(input).lines()[1] == "Dancers in trouble: Ann, Bo, Cy, Dee, Eli, Fay, Gus and Hal"
+}
+
+test "README.md shows the refusals that the duet gets in one count" with scenarios {
+  input =
+    duet.replace("in 2 counts", "in 1 count").replace("speed 0.6", each("speed 0.6", "speed 2"))
+  expect is_in_readme(refusal(input))
 }
 
 // Mistakes, which exit with 2
